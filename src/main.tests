@@ -1,0 +1,56 @@
+// These tests run the real main on a simulated network, disk and clock.
+import server/scenarios { checkpoint, power_loss, send_sigterm, set_disk_fault, start, write_bytes }
+
+with scenarios
+
+fn with_server(scenario: fn()) {
+  scenarios.run(main, settings: ["--listen", "127.0.0.1:8090"], scenario)
+}
+
+// Sends a request on the named connection, which stays open, and returns what arrives.
+fn send(connection: Str, request: Str) -> Text {
+  write_bytes(connection, "{request}\n", 10s).bytes().utf8_lossy().trim_end()
+}
+
+test "engineers share the cells, which survive a power failure" {
+  with_server(() => {
+    expect send("ann", "ADD a 10 -20 30 1 7") == "OK 1"
+    expect send("bo", "ADD a 0 0 0 1 8") == "ERR exists a"
+    expect send("bo", "SHOW b") == "ERR missing b"
+
+    power_loss()
+    start([])
+    expect send("cy", "SHOW a") == "CELL a 10 -20 30 1 7\nOK 1"
+  })
+}
+
+test "a line that isn't a command closes the connection, and the lines after it aren't run" {
+  with_server(() => {
+    (line, expected) = each(("EAT pears", "ERR unknown\n"), ("a".repeat(2_000)[..], "ERR long\n"))
+    reply = write_bytes("ann", "{line}\nADD a 0 0 0 1 7\n", 1s)
+    expect reply.bytes() == expected
+    expect reply.is_closed()
+    expect send("bo", "SHOW a") == "ERR missing a"
+  })
+}
+
+test "a change that can't be saved isn't seen" {
+  with_server(() => {
+    set_disk_fault(:full)
+    expect send("ann", "ADD a 0 0 0 1 7") == "ERR down"
+    expect send("bo", "SHOW a") == "ERR missing a"
+
+    set_disk_fault(:ok)
+    expect send("bo", "ADD a 0 0 0 1 7") == "OK 1"
+  })
+}
+
+test "a shutdown doesn't wait for an idle client" {
+  with_server(() => {
+    expect send("ann", "ADD a 0 0 0 1 7") == "OK 1"
+    since = checkpoint()
+    send_sigterm()
+    expect since.exit_codes() == [0]
+    expect checkpoint().at - since.at < 1000
+  })
+}

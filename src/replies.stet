@@ -1,0 +1,21 @@
+// Writes what the server sends. Each function returns whole lines, with their endings.
+import ./cells { Cell }
+import ./refusal { Refusal }
+
+pub fn ok(revision: Int) -> Text { "OK {revision}\n" }
+
+pub fn refused(refusal: Refusal) -> Text {
+  match refusal {
+    :unknown => "ERR unknown\n"
+    :arguments => "ERR arguments\n"
+    :bad(argument) => "ERR bad {argument}\n"
+    :missing(name) => "ERR missing {name}\n"
+    :exists(name) => "ERR exists {name}\n"
+    :full => "ERR full\n"
+  }
+}
+
+pub fn cell(name: Str, cell: Cell) -> Text {
+  signal = cell.signal
+  "CELL {name} {signal.x} {signal.y} {signal.power} {signal.channel} {cell.identity}\n"
+}
