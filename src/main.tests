@@ -1,10 +1,24 @@
 // These tests run the real main on a simulated network, disk and clock.
-import server/scenarios { checkpoint, power_loss, send_sigterm, set_disk_fault, start, write_bytes }
+import server/scenarios {
+  checkpoint, power_loss, send_sigterm, set_disk_fault, start, wait, write_bytes,
+}
 
 with scenarios
 
+fn token_of(engineer: Str) -> Text { "secret-token-of-{engineer}" }
+
+// Starts the server, with Ann and Bo signed in on connections named after them.
 fn with_server(scenario: fn()) {
-  scenarios.run(main, settings: ["--listen", "127.0.0.1:8090"], scenario)
+  tokens = ["ann", "bo", "cy"].map(name => "{name}:{token_of(name)}").join(",")
+  scenarios.run(main, settings: ["--listen", "127.0.0.1:8090", "TOKENS={tokens}"], () => {
+    sign_in("ann")
+    sign_in("bo")
+    scenario()
+  })
+}
+
+fn sign_in(engineer: Str) {
+  expect send(engineer, "HELLO {token_of(engineer)}") == "OK {engineer}"
 }
 
 // Sends a request on the named connection, which stays open, and returns what arrives.
@@ -20,7 +34,34 @@ test "engineers share the cells, which survive a power failure" {
 
     power_loss()
     start([])
+    sign_in("cy")
     expect send("cy", "SHOW a") == "CELL a 10 -20 30 1 7\nOK 1"
+  })
+}
+
+test "nothing runs without a good token" {
+  with_server(() => {
+    (line, expected) = each(("HELLO wrong", "ERR token\n"), ("SHOW a", "ERR hello\n"))
+    reply = write_bytes("stranger", "{line}\nADD a 0 0 0 1 7\n", 1s)
+    expect reply.bytes() == expected
+    expect reply.is_closed()
+    expect send("bo", "SHOW a") == "ERR missing a"
+  })
+}
+
+test "the server doesn't start if an engineer's name isn't one word" {
+  with_server(() => {
+    send_sigterm()
+    since = checkpoint()
+    start([`TOKENS={"secret-token-of-ann":"ann lee"}`])
+    expect since.exit_codes() == [2]
+  })
+}
+
+test "an engineer stays connected through a long silence" {
+  with_server(() => {
+    wait(3h)
+    expect send("ann", "SHOW a") == "ERR missing a"
   })
 }
 

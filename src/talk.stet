@@ -2,8 +2,11 @@
 // only what's on disk.
 import error
 import net
+import server/auth_throttle
+import server/config
 import server/listener
 import server/rules
+import ./cells { Name }
 import ./commands
 import ./refusal { Refusal }
 import ./replies
@@ -18,7 +21,12 @@ pub const options: listener.Options = listener.Options {
   shutdown_timeout: 4s,
 }
 
-pub fn handle_connection(edit connection: listener.Connection) {
+pub fn handle_connection(edit connection: listener.Connection, tokens: config.Tokens) {
+  engineer = sign_in(edit connection, tokens) else return
+  connection.send("OK {engineer}\n")
+
+  // An engineer may be silent for hours. TCP keepalive drops a dead connection.
+  connection.idle_timeout = forever
   loop {
     connection.mark_idle()  // A shutdown doesn't wait for a connection that is between requests.
     line = connection.read_line(max_line_size)
@@ -36,6 +44,25 @@ pub fn handle_connection(edit connection: listener.Connection) {
 
     connection.send(reply)
   }
+}
+
+// Reads the first line, and returns the engineer whose token it has. Any other client is told why
+// it's being turned away.
+fn sign_in(edit connection: listener.Connection, tokens: config.Tokens) -> Name? {
+  connection.mark_idle()
+  line = connection.read_line(max_line_size).utf8_lossy()
+  ["HELLO", token] = line.words().list() else {
+    connection.send("ERR hello\n")
+    return none
+  }
+
+  match auth_throttle.verify_token_text(connection.socket, token, tokens) {
+    :valid(name) => return Name.of(name) else panic("main checks the names in TOKENS")
+    :invalid => connection.send("ERR token\n")
+    :try_later => connection.send("ERR busy\n")
+  }
+
+  none
 }
 
 fn respond(line: [u8]) -> Text {
