@@ -21,3 +21,5 @@ fn is_name(text: Str) -> Bool {
 pub data Signal { x: Coordinate, y: Coordinate, power: Power, channel: Channel }
 
 pub data Cell { signal: Signal, identity: Identity }
+
+pub type NamedCell = (Name, Cell)

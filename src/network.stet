@@ -1,6 +1,6 @@
 // The cells of the test network. Only this module can change them.
 import server/store
-import ./cells { Cell, Name }
+import ./cells { Cell, Name, NamedCell }
 import ./refusal { Refusal }
 
 const max_cells = 10_000
@@ -12,6 +12,9 @@ pub Network is store.Tables
 pub fn Network.new() -> Network { Network {} }
 
 pub fn Network.cell(self, name: Name) -> Cell { @cells.get(name) else fail Refusal.missing(name) }
+
+// Returns every cell, in the order of their names.
+pub fn Network.list(self) -> List<NamedCell> { @cells.all().to_list() }
 
 pub fn Network.add(edit self, name: Name, cell: Cell) {
   if @cells.has(name) { fail Refusal.exists(name) }

@@ -1,5 +1,5 @@
 // Writes what the server sends. Each function returns whole lines, with their endings.
-import ./cells { Cell }
+import ./cells { Cell, Identity }
 import ./refusal { Refusal }
 
 pub fn ok(revision: Int) -> Text { "OK {revision}\n" }
@@ -19,3 +19,5 @@ pub fn cell(name: Str, cell: Cell) -> Text {
   signal = cell.signal
   "CELL {name} {signal.x} {signal.y} {signal.power} {signal.channel} {cell.identity}\n"
 }
+
+pub fn neighbor(name: Str, identity: Identity) -> Text { "NEIGHBOR {name} {identity}\n" }

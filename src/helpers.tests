@@ -1,0 +1,28 @@
+// Runs requests on a plain State, with no server.
+import ./commands
+import ./replies
+import ./requests
+import ./state { State }
+
+// Returns the reply without its last line ending. As in the server, a refusal changes nothing.
+pub fn ask(edit state: State, line: Str) -> Text {
+  var draft = copy state
+  reply = respond(edit draft, line) catch refusal { return replies.refused(refusal).trim_end() }
+  state = draft
+  reply.trim_end()
+}
+
+fn respond(edit state: State, line: Str) -> Text {
+  match requests.parse(line) {
+    :show(name) => commands.show(state, name)
+    :command(command) => commands.run(edit state, command)
+  }
+}
+
+// Returns the State after these requests, which all have to be accepted.
+pub fn state_after(lines: [Str]) -> State {
+  var state = State.new()
+  for line in lines { expect ask(edit state, line) == "OK {state.revision}" }
+
+  state
+}
