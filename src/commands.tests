@@ -11,3 +11,22 @@ test "SHOW lists a cell's neighbors" {
   expect ask(edit state, "SHOW a") == "CELL a 0 0 0 1 1\nNEIGHBOR near 2\nOK 4"
   expect ask(edit state, "SHOW far") == "CELL far 0 200 0 1 3\nOK 4"
 }
+
+test "neighbors can't share an identity, unless they're on different channels" {
+  var state = state_after(["ADD a 0 0 0 1 7"])
+  expect ask(edit state, "ADD b 199 0 0 1 7") == "CLASH 7 b a\nERR clash"
+  expect ask(edit state, "ADD b 199 0 0 2 7") == "OK 2"
+  expect ask(edit state, "ADD c 200 0 0 1 7") == "OK 3"
+}
+
+test "an identity can't be used again two hops away, but can be at three" {
+  var state = state_after(["ADD a 0 0 0 1 7", "ADD b 150 0 0 1 8"])
+  expect ask(edit state, "ADD c 300 0 0 1 7") == "CLASH 7 c a via b\nERR clash"
+  expect ask(edit state, "ADD c 300 0 0 1 9") == "OK 3"
+  expect ask(edit state, "ADD d 450 0 0 1 7") == "OK 4"
+}
+
+test "a new cell can't join two cells that share an identity" {
+  var state = state_after(["ADD a 0 0 0 1 7", "ADD c 300 0 0 1 7"])
+  expect ask(edit state, "ADD b 150 0 0 1 8") == "CLASH 7 a c via b\nERR clash"
+}

@@ -1,10 +1,12 @@
 import ./cells { Name }
+import ./clashes { Clash }
 
 // Why a request was refused. A refused request changes nothing.
 pub type Refusal =
-  | unknown        // The line isn't a command.
-  | arguments      // The command has the wrong number of arguments.
-  | bad(Text)      // This argument is malformed or out of range.
-  | missing(Name)  // There's no such cell.
-  | exists(Name)   // A cell already has that name.
-  | full           // The network has no room for another cell.
+  | unknown             // The line isn't a command.
+  | arguments           // The command has the wrong number of arguments.
+  | bad(Text)           // This argument is malformed or out of range.
+  | missing(Name)       // There's no such cell.
+  | exists(Name)        // A cell already has that name.
+  | full                // The network has no room for another cell.
+  | clash(List<Clash>)  // The change would leave these clashes.

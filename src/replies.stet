@@ -1,5 +1,6 @@
 // Writes what the server sends. Each function returns whole lines, with their endings.
 import ./cells { Cell, Identity }
+import ./clashes { Clash }
 import ./refusal { Refusal }
 
 pub fn ok(revision: Int) -> Text { "OK {revision}\n" }
@@ -12,6 +13,7 @@ pub fn refused(refusal: Refusal) -> Text {
     :missing(name) => "ERR missing {name}\n"
     :exists(name) => "ERR exists {name}\n"
     :full => "ERR full\n"
+    :clash(found) => clash_lines(found) + "ERR clash\n"
   }
 }
 
@@ -21,3 +23,13 @@ pub fn cell(name: Str, cell: Cell) -> Text {
 }
 
 pub fn neighbor(name: Str, identity: Identity) -> Text { "NEIGHBOR {name} {identity}\n" }
+
+fn clash_lines(found: [Clash]) -> Text {
+  var lines = ""
+  for clash in found {
+    route = if clash.via is some(hub) { " via {hub}" } else { "" }
+    lines.add("CLASH {clash.identity} {clash.first} {clash.second}{route}\n")
+  }
+
+  lines
+}
