@@ -23,3 +23,6 @@ pub data Signal { x: Coordinate, y: Coordinate, power: Power, channel: Channel }
 pub data Cell { signal: Signal, identity: Identity }
 
 pub type NamedCell = (Name, Cell)
+
+// A change to one cell. `before` is none if the cell is new.
+pub data Update { name: Name, before: Cell?, after: Cell }

@@ -30,3 +30,37 @@ test "a new cell can't join two cells that share an identity" {
   var state = state_after(["ADD a 0 0 0 1 7", "ADD c 300 0 0 1 7"])
   expect ask(edit state, "ADD b 150 0 0 1 8") == "CLASH 7 a c via b\nERR clash"
 }
+
+test "each edit changes just its own setting" {
+  var state = state_after(["ADD a 1 2 3 4 5"])
+  (request, cell) = each(
+    ("MOVE a -8 9", "-8 9 3 4 5"),
+    ("POWER a 9", "1 2 9 4 5"),
+    ("TUNE a 9", "1 2 3 9 5"),
+    ("NUMBER a 9", "1 2 3 4 9"),
+  )
+  expect ask(edit state, request) == "OK 2"
+  expect ask(edit state, "SHOW a") == "CELL a {cell}\nOK 2"
+}
+
+test "a cell that isn't there can't be edited" {
+  var state = state_after(["ADD a 0 0 0 1 7", "REMOVE a"])
+  request = each("MOVE a 1 1", "POWER a 1", "TUNE a 1", "NUMBER a 1", "REMOVE a", "SHOW a")
+  expect ask(edit state, request) == "ERR missing a"
+}
+
+test "no kind of edit can bring in a clash" {
+  var state = state_after([
+    "ADD a 0 0 0 1 7",
+    "ADD b 250 0 0 1 7",
+    "ADD c 0 100 0 2 7",
+    "ADD d -100 0 0 1 8",
+  ])
+  (request, clash) = each(
+    ("MOVE b 199 0", "CLASH 7 b a"),
+    ("POWER b 6", "CLASH 7 b a"),
+    ("TUNE c 1", "CLASH 7 c a"),
+    ("NUMBER d 7", "CLASH 7 d a"),
+  )
+  expect ask(edit state, request) == "{clash}\nERR clash"
+}

@@ -1,6 +1,6 @@
 // The cells of the test network. Only this module can change them.
 import server/store
-import ./cells { Cell, Name, NamedCell }
+import ./cells { Cell, Name, NamedCell, Update }
 import ./clashes
 import ./refusal { Refusal }
 
@@ -17,12 +17,22 @@ pub fn Network.cell(self, name: Name) -> Cell { @cells.get(name) else fail Refus
 // Returns every cell, in the order of their names.
 pub fn Network.list(self) -> List<NamedCell> { @cells.all().to_list() }
 
-// If this fails, discard the network.
-pub fn Network.add(edit self, name: Name, cell: Cell) {
-  if @cells.has(name) { fail Refusal.exists(name) }
-  if @cells.size() >= max_cells { fail Refusal.full }
-  @cells.insert(name, cell)
+// Makes all of the updates as one change, unless that would leave a clash. If this fails, discard
+// the network.
+pub fn Network.apply(edit self, updates: [Update]) {
+  for update in updates { @cells.put(update.name, update.after) }
 
-  found = clashes.around(@list(), name, cell)
-  if not found.is_empty() { fail Refusal.clash(found) }
+  if @cells.size() > max_cells { fail Refusal.full }
+
+  // There was no clash before, so any that there is now has one of these cells in it.
+  all = @list()
+  for update in updates {
+    found = clashes.around(all, update.name, @cell(update.name))
+    if not found.is_empty() { fail Refusal.clash(found) }
+  }
+}
+
+pub fn Network.remove(edit self, name: Name) {
+  if not @cells.has(name) { fail Refusal.missing(name) }
+  @cells.remove(name)
 }

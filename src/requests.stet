@@ -1,26 +1,39 @@
 // Parses a line into a request. README.md lists the commands.
-import ./cells { Cell, Channel, Coordinate, Identity, Name, Power, Signal }
+import ./cells { Channel, Coordinate, Identity, Name, Power, Signal }
 import ./refusal { Refusal }
 
 pub type Request = show(Name) | command(Command)
 
 // The requests that change the stored data.
-pub type Command = add(name: Name, cell: Cell)
+pub type Command = change(name: Name, change: Change) | remove(name: Name)
 
-const verbs: List<Text> = ["ADD", "SHOW"]
+// What an engineer asks to have done to one cell.
+pub type Change =
+  | add(signal: Signal, identity: Identity)
+  | move(x: Coordinate, y: Coordinate)
+  | set_power(Power)
+  | set_channel(Channel)
+  | set_identity(Identity)
+
+const verbs: List<Text> = ["SHOW", "ADD", "MOVE", "POWER", "TUNE", "NUMBER", "REMOVE"]
 
 pub fn parse(line: [u8]) -> Request {
   text = line.utf8() else fail Refusal.unknown
   match text.words().list() {
     ["SHOW", name] => :show(parse_name(name))
-    ["ADD", name, x, y, power, channel, identity] => :command(:add(parse_name(name), Cell {
-      signal: parse_signal(x, y, power, channel),
-      identity: parse_identity(identity),
-    }))
+    ["ADD", name, x, y, power, channel, identity] =>
+      change_to(name, :add(parse_signal(x, y, power, channel), parse_identity(identity)))
+    ["MOVE", name, x, y] => change_to(name, :move(parse_coordinate(x), parse_coordinate(y)))
+    ["POWER", name, power] => change_to(name, :set_power(parse_power(power)))
+    ["TUNE", name, channel] => change_to(name, :set_channel(parse_channel(channel)))
+    ["NUMBER", name, identity] => change_to(name, :set_identity(parse_identity(identity)))
+    ["REMOVE", name] => :command(:remove(parse_name(name)))
     [verb, ..] if verbs.has(verb) => fail Refusal.arguments
     else => fail Refusal.unknown
   }
 }
+
+fn change_to(name: Str, change: Change) -> Request { :command(:change(parse_name(name), change)) }
 
 fn parse_signal(x: Str, y: Str, power: Str, channel: Str) -> Signal {
   Signal {
