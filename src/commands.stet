@@ -2,17 +2,19 @@
 // discarded if it's refused, so it doesn't have to undo its earlier edits.
 import ./cells { Cell, Name, Signal, Update }
 import ./coverage
-import ./network { Network }
+import ./network { Freeze, Network }
 import ./refusal { Refusal }
 import ./replies
 import ./requests { Change, Command }
 import ./state { State }
 
-pub fn run(edit state: State, command: Command) -> Text {
+pub fn run(edit state: State, engineer: Name, command: Command) -> Text {
   state.revision += 1
   match command {
     :change(name, change) => state.network.apply([update_for(state.network, name, change)])
     :remove(name) => state.network.remove(name)
+    :freeze(name, test_name) => state.network.freeze(name, Freeze { engineer, test_name })
+    :thaw(name) => state.network.thaw(name, engineer)
   }
 
   replies.ok(state.revision)
@@ -40,7 +42,7 @@ fn with_signal(cell: Cell, adjust: fn(Signal) -> Signal) -> Cell {
 
 pub fn show(state: State, name: Name) -> Text {
   cell = state.network.cell(name)
-  var reply = replies.cell(name, cell)
+  var reply = replies.cell(name, cell, state.network.freezes.get(name))
   for (neighbor, its) in coverage.neighbors(state.network.list(), name, cell) {
     reply.add(replies.neighbor(neighbor, its.identity))
   }

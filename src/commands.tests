@@ -64,3 +64,21 @@ test "no kind of edit can bring in a clash" {
   )
   expect ask(edit state, request) == "{clash}\nERR clash"
 }
+
+// ## Freezes
+
+test "a frozen cell can be moved and tuned, but not renumbered or removed, even by its tester" {
+  var state = state_after(["ADD a 0 0 0 1 7", "FREEZE a t1", "MOVE a 5 6", "POWER a 3", "TUNE a 2"])
+  expect ask(edit state, each("NUMBER a 8", "REMOVE a")) == "ERR frozen a"
+  expect ask(edit state, "SHOW a") == "CELL a 5 6 3 2 7 frozen ann t1\nOK 5"
+}
+
+test "only the engineer who froze a cell can end its freeze" {
+  var state = state_after(["ADD a 0 0 0 1 7", "FREEZE a t1"])
+  expect ask(edit state, "THAW a", "bo") == "ERR frozen a"
+  expect ask(edit state, "FREEZE a t2", "bo") == "ERR frozen a"
+  expect ask(edit state, "THAW a") == "OK 3"
+  expect ask(edit state, "THAW a") == "ERR thawed a"
+  expect ask(edit state, "NUMBER a 8", "bo") == "OK 4"
+  expect ask(edit state, each("FREEZE b t1", "THAW b")) == "ERR missing b"
+}

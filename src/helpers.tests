@@ -1,21 +1,25 @@
 // Runs requests on a plain State, with no server.
+import ./cells { Name }
 import ./commands
 import ./replies
 import ./requests
 import ./state { State }
 
 // Returns the reply without its last line ending. As in the server, a refusal changes nothing.
-pub fn ask(edit state: State, line: Str) -> Text {
+pub fn ask(edit state: State, line: Str, engineer: Name = "ann") -> Text {
   var draft = copy state
-  reply = respond(edit draft, line) catch refusal { return replies.refused(refusal).trim_end() }
+  reply = respond(edit draft, engineer, line) catch refusal {
+    return replies.refused(refusal).trim_end()
+  }
+
   state = draft
   reply.trim_end()
 }
 
-fn respond(edit state: State, line: Str) -> Text {
+fn respond(edit state: State, engineer: Name, line: Str) -> Text {
   match requests.parse(line) {
     :show(name) => commands.show(state, name)
-    :command(command) => commands.run(edit state, command)
+    :command(command) => commands.run(edit state, engineer, command)
   }
 }
 

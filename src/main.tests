@@ -1,6 +1,6 @@
 // These tests run the real main on a simulated network, disk and clock.
 import server/scenarios {
-  checkpoint, power_loss, send_sigterm, set_disk_fault, start, wait, write_bytes,
+  checkpoint, close, power_loss, send_sigterm, set_disk_fault, start, wait, write_bytes,
 }
 
 with scenarios
@@ -93,5 +93,16 @@ test "a shutdown doesn't wait for an idle client" {
     send_sigterm()
     expect since.exit_codes() == [0]
     expect checkpoint().at - since.at < 1000
+  })
+}
+
+test "a freeze belongs to the engineer, and outlasts their connection" {
+  with_server(() => {
+    expect send("ann", "ADD a 0 0 0 1 7") == "OK 1"
+    expect send("ann", "FREEZE a t1") == "OK 2"
+    close("ann")
+    expect send("bo", "THAW a") == "ERR frozen a"
+    sign_in("ann")
+    expect send("ann", "THAW a") == "OK 3"
   })
 }

@@ -9,4 +9,6 @@ pub type Refusal =
   | missing(Name)       // There's no such cell.
   | exists(Name)        // A cell already has that name.
   | full                // The network has no room for another cell.
+  | frozen(Name)        // A freeze on this cell is in the way.
+  | thawed(Name)        // This cell can't be thawed, because it isn't frozen.
   | clash(List<Clash>)  // The change would leave these clashes.

@@ -5,7 +5,11 @@ import ./refusal { Refusal }
 pub type Request = show(Name) | command(Command)
 
 // The requests that change the stored data.
-pub type Command = change(name: Name, change: Change) | remove(name: Name)
+pub type Command =
+  | change(name: Name, change: Change)
+  | remove(name: Name)
+  | freeze(name: Name, test_name: Name)
+  | thaw(name: Name)
 
 // What an engineer asks to have done to one cell.
 pub type Change =
@@ -15,7 +19,9 @@ pub type Change =
   | set_channel(Channel)
   | set_identity(Identity)
 
-const verbs: List<Text> = ["SHOW", "ADD", "MOVE", "POWER", "TUNE", "NUMBER", "REMOVE"]
+const verbs: List<Text> = [
+  "SHOW", "ADD", "MOVE", "POWER", "TUNE", "NUMBER", "REMOVE", "FREEZE", "THAW",
+]
 
 pub fn parse(line: [u8]) -> Request {
   text = line.utf8() else fail Refusal.unknown
@@ -28,6 +34,8 @@ pub fn parse(line: [u8]) -> Request {
     ["TUNE", name, channel] => change_to(name, :set_channel(parse_channel(channel)))
     ["NUMBER", name, identity] => change_to(name, :set_identity(parse_identity(identity)))
     ["REMOVE", name] => :command(:remove(parse_name(name)))
+    ["FREEZE", name, test_name] => :command(:freeze(parse_name(name), parse_name(test_name)))
+    ["THAW", name] => :command(:thaw(parse_name(name)))
     [verb, ..] if verbs.has(verb) => fail Refusal.arguments
     else => fail Refusal.unknown
   }

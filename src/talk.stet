@@ -30,7 +30,7 @@ pub fn handle_connection(edit connection: listener.Connection, tokens: config.To
   loop {
     connection.mark_idle()  // A shutdown doesn't wait for a connection that is between requests.
     line = connection.read_line(max_line_size)
-    reply = respond(line) catch e {
+    reply = respond(engineer, line) catch e {
       match e {
         // The client may be speaking another protocol, so its later lines mustn't run as commands.
         Refusal(:unknown) => return connection.send(replies.refused(:unknown))
@@ -65,11 +65,11 @@ fn sign_in(edit connection: listener.Connection, tokens: config.Tokens) -> Name?
   none
 }
 
-fn respond(line: [u8]) -> Text {
+fn respond(engineer: Name, line: [u8]) -> Text {
   match requests.parse(line) {
     :show(name) => commands.show(database.state(), name)
     :command(command) =>
-      database.change(rules.no_caller(), (state, _) => commands.run(edit state, command))
+      database.change(rules.no_caller(), (state, _) => commands.run(edit state, engineer, command))
   }
 }
 
