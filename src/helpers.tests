@@ -24,7 +24,7 @@ fn respond(edit state: State, engineer: Name, line: Str) -> Text {
 }
 
 // Returns the State after these requests, which all have to be accepted.
-pub fn state_after(lines: [Str]) -> State {
+pub fn state_after(lines: [Text]) -> State {
   var state = State.new()
   for line in lines { expect ask(edit state, line) == "OK {state.revision}" }
 

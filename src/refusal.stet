@@ -12,3 +12,8 @@ pub type Refusal =
   | frozen(Name)        // A freeze on this cell is in the way.
   | thawed(Name)        // This cell can't be thawed, because it isn't frozen.
   | clash(List<Clash>)  // The change would leave these clashes.
+
+// Why no repair was found for a clash.
+pub type Obstacle =
+  | frozen(Name)     // This frozen cell would have to be renumbered.
+  | exhausted(Name)  // Every identity is in use within two hops of this cell.

@@ -1,0 +1,110 @@
+// Searches for renumberings that would clear an edit's clashes. Nothing rests on this search being
+// right, because `Network.apply` checks its answer.
+import ./cells { Cell, Identity, Name, NamedCell, Update, identity_count }
+import ./clashes { Clash }
+import ./coverage { overlap }
+import ./network { Network }
+import ./refusal { Obstacle }
+
+// Returns the renumberings to make after `update`, which has the clashes in `found`. With
+// `is_pinned`, the updated cell's own identity isn't one of them.
+pub fn find(network: Network, update: Update, found: [Clash], is_pinned: Bool) -> List<Update>
+    fails Obstacle {
+  name = update.name
+  channel = channel_with(network, name, update.after)
+  neighbors = coverage.neighbors(channel, name, update.after)
+  if neighbors.size >= identity_count { fail Obstacle.exhausted(name) }
+
+  // It never takes more renumberings to change the edited cell than all of its rivals, and it
+  // disturbs other engineers less.
+  rivals = found.filter(clash => clash.first == name).map(clash => clash.second)
+  if not rivals.is_empty() and not is_pinned and not network.freezes.has(name) {
+    if renumber_from(network, channel, neighbors, [name]) is :renumbered(renumberings) {
+      return renumberings
+    }
+  }
+
+  match renumber_from(network, channel, neighbors, rivals) {
+    :renumbered(renumberings) => renumberings
+    :blocked(obstacle) => fail obstacle
+  }
+}
+
+// Returns the cells on this cell's channel, with it in place of any that has its name.
+fn channel_with(network: Network, name: Name, cell: Cell) -> List<NamedCell> {
+  var channel = network.list()
+  channel.retain(((other, its)) => its.signal.channel == cell.signal.channel and other != name)
+  channel.push((name, cell))
+  channel
+}
+
+type Attempt = renumbered(List<Update>) | blocked(Obstacle)
+
+// Renumbers the cells in `first`, and all but one of any other neighbors that share an identity.
+fn renumber_from(
+  network: Network,
+  channel: [NamedCell],
+  neighbors: [NamedCell],
+  first: [Name],
+) -> Attempt {
+  var losers = Set.of(first), kept = Set<Identity>()
+  for (name, cell) in neighbors.sorted_by(((name, _)) => not network.freezes.has(name)) {
+    if not losers.has(name) and not kept.add(cell.identity) { losers.add(name) }
+  }
+
+  for name in losers {
+    if network.freezes.has(name) { return :blocked(:frozen(name)) }
+  }
+
+  renumber(channel, losers)
+}
+
+// For each identity, whether it's in the set.
+type Identities = [Bool; identity_count]
+
+// Gives each loser in turn an identity that no cell within two hops has. It never goes back on a
+// choice, so when identities are nearly used up it can miss a numbering that exists.
+fn renumber(channel: [NamedCell], losers: Set<Name>) -> Attempt {
+  var settled = channel.filter(((name, _)) => not losers.has(name)).map(((_, cell)) => cell)
+
+  // The identities of the settled cells that overlap each cell. Losers share most of their
+  // neighbors, so this saves a scan of the channel for each pair of a loser and a neighbor.
+  var heard_at = Map<Name, Identities>(), renumberings = List<Update>()
+  for (name, cell) in channel {
+    if not losers.has(name) { continue }
+    hubs = channel.filter(((_, hub)) => overlap(cell.signal, hub.signal))
+    var taken: Identities = [false; identity_count]
+    for (hub_name, hub) in hubs {
+      heard = heard_at.get_or_insert_by(hub_name, () => identities_heard(settled, hub))
+      for identity in 0..identity_count { taken[identity] = taken[identity] or heard[identity] }
+    }
+
+    identity = least_used(settled, taken) else return :blocked(:exhausted(name))
+    for (hub_name, _) in hubs { heard_at[hub_name][identity] = true }
+
+    after = Cell { ..cell, identity }
+    settled.push(after)
+    renumberings.push(Update { name, before: cell, after })
+  }
+
+  :renumbered(renumberings)
+}
+
+fn identities_heard(settled: [Cell], hub: Cell) -> Identities {
+  var heard: Identities = [false; identity_count]
+  for cell in settled {
+    if overlap(hub.signal, cell.signal) { heard[cell.identity] = true }
+  }
+
+  heard
+}
+
+// Returns the free identity that the fewest cells have, which is the least likely to clash after
+// the next edit. On a tie, it's the lowest.
+fn least_used(settled: [Cell], taken: Identities) -> Identity? {
+  var counts = [0; identity_count]
+  for cell in settled { counts[cell.identity] += 1 }
+
+  free = List.filled_by(identity_count, identity => Identity(identity)).filter(it => not taken[it])
+  free.min_by(identity => counts[identity])
+}
