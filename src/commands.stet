@@ -3,7 +3,9 @@
 import ./cells { Cell, Name, Signal, Update }
 import ./coverage
 import ./network { Freeze, Network }
+import ./proposals { Proposal }
 import ./refusal { Refusal }
+import ./repair
 import ./replies
 import ./requests { Change, Command }
 import ./state { State }
@@ -11,12 +13,33 @@ import ./state { State }
 pub fn run(edit state: State, engineer: Name, command: Command) -> Text {
   state.revision += 1
   match command {
-    :change(name, change) => state.network.apply([update_for(state.network, name, change)])
+    :change(name, change) => return change_cell(edit state, engineer, name, change)
     :remove(name) => state.network.remove(name)
     :freeze(name, test_name) => state.network.freeze(name, Freeze { engineer, test_name })
     :thaw(name) => state.network.thaw(name, engineer)
+    :accept(id) => state.network.apply(state.proposals.close(id).updates())
+    :reject(id) => _ = state.proposals.close(id)
   }
 
+  replies.ok(state.revision)
+}
+
+// Makes the change, or holds it as a proposal if it would clash.
+fn change_cell(edit state: State, engineer: Name, name: Name, change: Change) -> Text {
+  request = update_for(state.network, name, change)
+  var changed = copy state.network
+  changed.apply([request]) catch :clash(found) {
+    is_pinned = change is :add(_, _) | :set_identity(_)
+    renumberings = repair.find(state.network, request, found, is_pinned) catch obstacle {
+      fail Refusal.unrepairable(found, obstacle)
+    }
+
+    proposal = Proposal { author: engineer, request, clashes: found, renumberings }
+    state.proposals.add(state.revision, proposal)
+    return replies.proposal(state.revision, proposal) + replies.held(state.revision)
+  }
+
+  state.network = changed
   replies.ok(state.revision)
 }
 

@@ -14,21 +14,24 @@ test "SHOW lists a cell's neighbors" {
 
 test "neighbors can't share an identity, unless they're on different channels" {
   var state = state_after(["ADD a 0 0 0 1 7"])
-  expect ask(edit state, "ADD b 199 0 0 1 7") == "CLASH 7 b a\nERR clash"
-  expect ask(edit state, "ADD b 199 0 0 2 7") == "OK 2"
-  expect ask(edit state, "ADD c 200 0 0 1 7") == "OK 3"
+  expect ask(edit state, "ADD b 199 0 0 1 7")
+    == "PROPOSAL 2 ann b 199 0 0 1 7\nCLASH 7 b a\nRENUMBER a 0\nHELD 2"
+  expect ask(edit state, "ADD b 199 0 0 2 7") == "OK 3"
+  expect ask(edit state, "ADD c 200 0 0 1 7") == "OK 4"
 }
 
 test "an identity can't be used again two hops away, but can be at three" {
   var state = state_after(["ADD a 0 0 0 1 7", "ADD b 150 0 0 1 8"])
-  expect ask(edit state, "ADD c 300 0 0 1 7") == "CLASH 7 c a via b\nERR clash"
-  expect ask(edit state, "ADD c 300 0 0 1 9") == "OK 3"
-  expect ask(edit state, "ADD d 450 0 0 1 7") == "OK 4"
+  expect ask(edit state, "ADD c 300 0 0 1 7")
+    == "PROPOSAL 3 ann c 300 0 0 1 7\nCLASH 7 c a via b\nRENUMBER a 0\nHELD 3"
+  expect ask(edit state, "ADD c 300 0 0 1 9") == "OK 4"
+  expect ask(edit state, "ADD d 450 0 0 1 7") == "OK 5"
 }
 
 test "a new cell can't join two cells that share an identity" {
   var state = state_after(["ADD a 0 0 0 1 7", "ADD c 300 0 0 1 7"])
-  expect ask(edit state, "ADD b 150 0 0 1 8") == "CLASH 7 a c via b\nERR clash"
+  expect ask(edit state, "ADD b 150 0 0 1 8")
+    == "PROPOSAL 3 ann b 150 0 0 1 8\nCLASH 7 a c via b\nRENUMBER c 0\nHELD 3"
 }
 
 test "each edit changes just its own setting" {
@@ -56,13 +59,15 @@ test "no kind of edit can bring in a clash" {
     "ADD c 0 100 0 2 7",
     "ADD d -100 0 0 1 8",
   ])
-  (request, clash) = each(
-    ("MOVE b 199 0", "CLASH 7 b a"),
-    ("POWER b 6", "CLASH 7 b a"),
-    ("TUNE c 1", "CLASH 7 c a"),
-    ("NUMBER d 7", "CLASH 7 d a"),
+  (request, cell, repair) = each(
+    ("MOVE b 199 0", "b 199 0 0 1 7", "CLASH 7 b a\nRENUMBER b 0"),
+    ("POWER b 6", "b 250 0 6 1 7", "CLASH 7 b a\nRENUMBER b 0"),
+    ("TUNE c 1", "c 0 100 0 1 7", "CLASH 7 c a\nRENUMBER c 0"),
+    ("NUMBER d 7", "d -100 0 0 1 7", "CLASH 7 d a\nRENUMBER a 0"),
   )
-  expect ask(edit state, request) == "{clash}\nERR clash"
+  before = state.network.list()
+  expect ask(edit state, request) == "PROPOSAL 5 ann {cell}\n{repair}\nHELD 5"
+  expect state.network.list() == before
 }
 
 // ## Freezes
@@ -81,4 +86,64 @@ test "only the engineer who froze a cell can end its freeze" {
   expect ask(edit state, "THAW a") == "ERR thawed a"
   expect ask(edit state, "NUMBER a 8", "bo") == "OK 4"
   expect ask(edit state, each("FREEZE b t1", "THAW b")) == "ERR missing b"
+}
+
+test "a clash between two frozen cells is shown and refused" {
+  var state = state_after(["ADD a 0 0 0 1 7", "ADD b 900 0 0 1 7", "FREEZE a t1", "FREEZE b t2"])
+  expect ask(edit state, "MOVE b 100 0") == "CLASH 7 b a\nERR frozen a"
+}
+
+// ## Proposals
+
+// In proposal 4, b moves next to a, and a is renumbered to 0.
+fn state_with_proposal() -> State {
+  var state = state_after(["ADD a 0 0 0 1 7", "ADD b 900 0 0 1 7", "FREEZE b t1"])
+  expect ask(edit state, "MOVE b 100 0").ends_with("RENUMBER a 0\nHELD 4")
+  state
+}
+
+test "anyone can accept a proposal, once, and its edit and repair are one change" {
+  var state = state_with_proposal()
+  expect ask(edit state, "ACCEPT 4", "bo") == "OK 5"
+  expect ask(edit state, "SHOW b") == "CELL b 100 0 0 1 7 frozen ann t1\nNEIGHBOR a 0\nOK 5"
+  expect ask(edit state, "ACCEPT 4") == "ERR closed 4"
+}
+
+test "a rejected proposal can't be accepted" {
+  var state = state_with_proposal()
+  expect ask(edit state, "REJECT 4", "bo") == "OK 5"
+  expect ask(edit state, "ACCEPT 4") == "ERR closed 4"
+  expect ask(edit state, "SHOW a") == "CELL a 0 0 0 1 7\nOK 5"
+}
+
+test "a proposal is checked again when it's accepted, and stays open if it's refused" {
+  var state = state_with_proposal()
+  (meanwhile, refusal, undo) = each(
+    ("FREEZE a t2", "ERR frozen a", "THAW a"),
+    ("POWER b 1", "ERR stale b", "POWER b 0"),
+    ("NUMBER a 9", "ERR stale a", "NUMBER a 7"),
+    ("REMOVE a", "ERR stale a", "ADD a 0 0 0 1 7"),
+    ("ADD c -100 0 0 1 0", "CLASH 0 a c\nERR clash", "REMOVE c"),
+    ("ADD c 250 0 0 1 0", "CLASH 0 a c via b\nERR clash", "REMOVE c"),
+  )
+  expect ask(edit state, meanwhile, "bo") == "OK 5"
+  expect ask(edit state, "ACCEPT 4") == refusal
+  expect ask(edit state, undo, "bo") == "OK 6"
+  expect ask(edit state, "ACCEPT 4") == "OK 7"
+}
+
+test "a proposal to add a cell doesn't replace one that has taken its name" {
+  var state = state_after(["ADD a 0 0 0 1 7"])
+  expect ask(edit state, "ADD b 0 0 0 1 7").ends_with("HELD 2")
+  expect ask(edit state, "ADD b 900 0 0 1 7", "bo") == "OK 3"
+  expect ask(edit state, "ACCEPT 2") == "ERR stale b"
+}
+
+test "an engineer's 21st proposal closes their own oldest" {
+  var state = state_with_proposal()
+  for id in 5..=25 {
+    expect ask(edit state, "MOVE b 100 0", "bo").ends_with("HELD {id}")
+  }
+
+  expect state.proposals.open.all().keys() == [4] + List.filled_by(20, i => 6 + i)
 }

@@ -23,11 +23,13 @@ pub fn Network.cell(self, name: Name) -> Cell { @cells.get(name) else fail Refus
 // Returns every cell, in the order of their names.
 pub fn Network.list(self) -> List<NamedCell> { @cells.all().to_list() }
 
-// Makes all of the updates as one change, unless that would renumber a frozen cell or leave a
-// clash. If this fails, discard the network.
+// Makes the updates in order, as one change. It's refused if a cell isn't as its update expects, if
+// a frozen cell would be renumbered or if a clash would be left. If this fails, discard the
+// network.
 pub fn Network.apply(edit self, updates: [Update]) {
   for update in updates {
-    if @cells.get(update.name)?.identity != update.after.identity { @check_not_frozen(update.name) }
+    if @cells.get(update.name) != update.before { fail Refusal.stale(update.name) }
+    if update.before?.identity != update.after.identity { @check_not_frozen(update.name) }
     @cells.put(update.name, update.after)
   }
 

@@ -2,9 +2,12 @@
 import ./cells { Cell, Identity }
 import ./clashes { Clash }
 import ./network { Freeze }
+import ./proposals { Proposal, ProposalId }
 import ./refusal { Refusal }
 
 pub fn ok(revision: Int) -> Text { "OK {revision}\n" }
+
+pub fn held(id: ProposalId) -> Text { "HELD {id}\n" }
 
 pub fn refused(refusal: Refusal) -> Text {
   match refusal {
@@ -17,16 +20,35 @@ pub fn refused(refusal: Refusal) -> Text {
     :frozen(name) => "ERR frozen {name}\n"
     :thawed(name) => "ERR thawed {name}\n"
     :clash(found) => clash_lines(found) + "ERR clash\n"
+    :unrepairable(found, :frozen(name)) => clash_lines(found) + "ERR frozen {name}\n"
+    :unrepairable(found, :exhausted(name)) => clash_lines(found) + "ERR exhausted {name}\n"
+    :closed(id) => "ERR closed {id}\n"
+    :stale(name) => "ERR stale {name}\n"
   }
 }
 
 pub fn cell(name: Str, cell: Cell, freeze: Freeze?) -> Text {
-  signal = cell.signal
   frozen = if freeze is some(it) { " frozen {it.engineer} {it.test_name}" } else { "" }
-  "CELL {name} {signal.x} {signal.y} {signal.power} {signal.channel} {cell.identity}{frozen}\n"
+  "CELL {name} {settings(cell)}{frozen}\n"
+}
+
+fn settings(cell: Cell) -> Text {
+  signal = cell.signal
+  "{signal.x} {signal.y} {signal.power} {signal.channel} {cell.identity}"
 }
 
 pub fn neighbor(name: Str, identity: Identity) -> Text { "NEIGHBOR {name} {identity}\n" }
+
+pub fn proposal(id: ProposalId, proposal: Proposal) -> Text {
+  request = proposal.request
+  var lines = "PROPOSAL {id} {proposal.author} {request.name} {settings(request.after)}\n"
+  lines.add(clash_lines(proposal.clashes))
+  for update in proposal.renumberings {
+    lines.add("RENUMBER {update.name} {update.after.identity}\n")
+  }
+
+  lines
+}
 
 fn clash_lines(found: [Clash]) -> Text {
   var lines = ""

@@ -1,5 +1,6 @@
 // Parses a line into a request. README.md lists the commands.
 import ./cells { Channel, Coordinate, Identity, Name, Power, Signal }
+import ./proposals { ProposalId }
 import ./refusal { Refusal }
 
 pub type Request = show(Name) | command(Command)
@@ -10,6 +11,8 @@ pub type Command =
   | remove(name: Name)
   | freeze(name: Name, test_name: Name)
   | thaw(name: Name)
+  | accept(ProposalId)
+  | reject(ProposalId)
 
 // What an engineer asks to have done to one cell.
 pub type Change =
@@ -20,7 +23,7 @@ pub type Change =
   | set_identity(Identity)
 
 const verbs: List<Text> = [
-  "SHOW", "ADD", "MOVE", "POWER", "TUNE", "NUMBER", "REMOVE", "FREEZE", "THAW",
+  "SHOW", "ADD", "MOVE", "POWER", "TUNE", "NUMBER", "REMOVE", "FREEZE", "THAW", "ACCEPT", "REJECT",
 ]
 
 pub fn parse(line: [u8]) -> Request {
@@ -36,6 +39,8 @@ pub fn parse(line: [u8]) -> Request {
     ["REMOVE", name] => :command(:remove(parse_name(name)))
     ["FREEZE", name, test_name] => :command(:freeze(parse_name(name), parse_name(test_name)))
     ["THAW", name] => :command(:thaw(parse_name(name)))
+    ["ACCEPT", id] => :command(:accept(parse_number(id, "proposal")))
+    ["REJECT", id] => :command(:reject(parse_number(id, "proposal")))
     [verb, ..] if verbs.has(verb) => fail Refusal.arguments
     else => fail Refusal.unknown
   }

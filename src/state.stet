@@ -2,9 +2,11 @@
 import server/saved_state
 import server/store
 import ./network { Network }
+import ./proposals { Proposals }
 
 pub type State {
   pub network: Network = Network.new(),
+  pub proposals: Proposals = Proposals.new(),
   pub revision: Int = 0,  // How many changes have been saved.
 }
 

@@ -1,0 +1,49 @@
+// Edits that are held back because they would clash, each with its repair.
+import server/store
+import ./cells { Name, Update }
+import ./clashes { Clash }
+import ./refusal { Refusal }
+
+pub const max_open_per_engineer = 20
+
+// It's the revision that saved the proposal, so no two have the same one.
+pub type ProposalId = Int
+
+// A proposal never changes, so its clashes are those at the time that it was made.
+pub data Proposal {
+  author: Name,
+  request: Update,
+  clashes: List<Clash>,
+  renumberings: List<Update>,
+}
+
+pub fn Proposal.updates(self) -> List<Update> { [@request] + @renumberings }
+
+data ProposalIndexes { author: store.Index<Text> }
+
+ProposalIndexes is store.Indexes<ProposalId, Proposal> {
+  fn add_keys(edit self, _id: ProposalId, proposal: Proposal) { @author.add(proposal.author) }
+}
+
+pub type Proposals {
+  pub readonly open: store.Table<ProposalId, Proposal, store.InMemory, ProposalIndexes> =
+    store.Table(),
+}
+
+pub Proposals is store.Tables
+
+pub fn Proposals.new() -> Proposals { Proposals {} }
+
+// If the author has too many open, this closes their oldest. Refusing the new one would hide its
+// clashes from them.
+pub fn Proposals.add(edit self, id: ProposalId, proposal: Proposal) {
+  earlier = @open.all_with_key(it => it.author, proposal.author).keys()
+  if earlier.size >= max_open_per_engineer { @open.remove(earlier[0]) }
+  @open.insert(id, proposal)
+}
+
+pub fn Proposals.close(edit self, id: ProposalId) -> Proposal {
+  proposal = @open.get(id) else fail Refusal.closed(id)
+  @open.remove(id)
+  proposal
+}
