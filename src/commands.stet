@@ -46,8 +46,9 @@ fn change_cell(edit state: State, engineer: Name, name: Name, change: Change) ->
 fn update_for(network: Network, name: Name, change: Change) -> Update {
   before = network.cells.get(name)
   after = match change {
-    :add(signal, identity) => {
+    :add(signal, wanted) => {
       if before is not none { fail Refusal.exists(name) }
+      identity = wanted else repair.free_identity(network, signal) else fail Refusal.exhausted(name)
       Cell { signal, identity }
     }
     :move(x, y) => with_signal(network.cell(name), signal => Signal { ..signal, x, y })

@@ -34,6 +34,12 @@ test "a new cell can't join two cells that share an identity" {
     == "PROPOSAL 3 ann b 150 0 0 1 8\nCLASH 7 a c via b\nRENUMBER c 0\nHELD 3"
 }
 
+test "a cell that's added without an identity gets a free one" {
+  var state =
+    state_after(["ADD a 0 0 0 1", "ADD b 150 0 0 1", "ADD c 300 0 0 1", "ADD other 300 0 0 2"])
+  expect state.network.list().map(((_, cell)) => cell.identity) == [0, 1, 2, 0]
+}
+
 test "each edit changes just its own setting" {
   var state = state_after(["ADD a 1 2 3 4 5"])
   (request, cell) = each(

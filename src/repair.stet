@@ -1,6 +1,6 @@
 // Searches for renumberings that would clear an edit's clashes. Nothing rests on this search being
 // right, because `Network.apply` checks its answer.
-import ./cells { Cell, Identity, Name, NamedCell, Update, identity_count }
+import ./cells { Cell, Identity, Name, NamedCell, Signal, Update, identity_count }
 import ./clashes { Clash }
 import ./coverage { overlap }
 import ./network { Network }
@@ -28,6 +28,20 @@ pub fn find(network: Network, update: Update, found: [Clash], is_pinned: Bool) -
     :renumbered(renumberings) => renumberings
     :blocked(obstacle) => fail obstacle
   }
+}
+
+// Returns an identity for a new cell, which no cell within two hops of it has.
+pub fn free_identity(network: Network, signal: Signal) -> Identity? {
+  channel = network.cells.all().values().filter(cell => cell.signal.channel == signal.channel)
+  hubs = channel.filter(hub => overlap(signal, hub.signal))
+  var taken: Identities = [false; identity_count]
+  for cell in channel {
+    if not taken[cell.identity] and hubs.any(hub => overlap(hub.signal, cell.signal)) {
+      taken[cell.identity] = true
+    }
+  }
+
+  least_used(channel, taken)
 }
 
 // Returns the cells on this cell's channel, with it in place of any that has its name.

@@ -17,6 +17,7 @@ pub fn refused(refusal: Refusal) -> Text {
     :missing(name) => "ERR missing {name}\n"
     :exists(name) => "ERR exists {name}\n"
     :full => "ERR full\n"
+    :exhausted(name) => "ERR exhausted {name}\n"
     :frozen(name) => "ERR frozen {name}\n"
     :thawed(name) => "ERR thawed {name}\n"
     :clash(found) => clash_lines(found) + "ERR clash\n"

@@ -16,7 +16,7 @@ pub type Command =
 
 // What an engineer asks to have done to one cell.
 pub type Change =
-  | add(signal: Signal, identity: Identity)
+  | add(signal: Signal, identity: Identity?)  // With none, the server picks a free identity.
   | move(x: Coordinate, y: Coordinate)
   | set_power(Power)
   | set_channel(Channel)
@@ -30,6 +30,8 @@ pub fn parse(line: [u8]) -> Request {
   text = line.utf8() else fail Refusal.unknown
   match text.words().list() {
     ["SHOW", name] => :show(parse_name(name))
+    ["ADD", name, x, y, power, channel] =>
+      change_to(name, :add(parse_signal(x, y, power, channel), none))
     ["ADD", name, x, y, power, channel, identity] =>
       change_to(name, :add(parse_signal(x, y, power, channel), parse_identity(identity)))
     ["MOVE", name, x, y] => change_to(name, :move(parse_coordinate(x), parse_coordinate(y)))
