@@ -1,6 +1,7 @@
 // Writes what the server sends. Each function returns whole lines, with their endings.
 import ./cells { Cell, Identity }
 import ./clashes { Clash }
+import ./mirror { Step }
 import ./network { Freeze }
 import ./proposals { Proposal, ProposalId }
 import ./refusal { Refusal }
@@ -49,6 +50,20 @@ pub fn proposal(id: ProposalId, proposal: Proposal) -> Text {
   }
 
   lines
+}
+
+pub fn step(step: Step) -> Text {
+  var lines = "STEP {step.revision}\n"
+  for event in step.events {
+    lines.add(match event {
+      :cell(name, mirrored) => cell(name, mirrored.cell, mirrored.freeze)
+      :cell_gone(name) => "GONE CELL {name}\n"
+      :proposal(id, opened) => proposal(id, opened)
+      :proposal_gone(id) => "GONE PROPOSAL {id}\n"
+    })
+  }
+
+  lines + "END\n"
 }
 
 fn clash_lines(found: [Clash]) -> Text {

@@ -1,0 +1,67 @@
+// At 0 dBm, two cells are neighbors if they're less than 200 m apart.
+import ./helpers { ask, state_after }
+import ./replies
+
+fn new_mirror() -> Mirror { Mirror(Area { west: -10, south: -10, east: 10, north: 10 }) }
+
+// Returns the lines of the next step, with a comma between each two.
+fn next_step(edit mirror: Mirror, state: State) -> Text {
+  step = mirror.catch_up(state) else return "nothing"
+  replies.step(step).lines().join(", ")
+}
+
+// Only a is in the area, and d is three hops from it.
+const chain: List<Text> = [
+  "ADD a 0 0 0 1 1", "ADD b 150 0 0 1 2", "ADD c 300 0 0 1 3", "ADD d 450 0 0 1 4",
+]
+
+fn mirror_of(state: State) -> Mirror {
+  var mirror = new_mirror()
+  _ = mirror.catch_up(state)
+  mirror
+}
+
+test "the first step has all that the mirror shows, and is sent even if that's nothing" {
+  var empty = new_mirror(), mirror = new_mirror()
+  expect next_step(edit empty, State.new()) == "STEP 0, END"
+  expect next_step(edit empty, State.new()) == "nothing"
+  expect next_step(edit mirror, state_after(chain))
+    == "STEP 4, CELL a 0 0 0 1 1, CELL b 150 0 0 1 2, CELL c 300 0 0 1 3, END"
+}
+
+test "a later step has just what changed, including the cells that a change brought in or cut off" {
+  var state = state_after(chain), mirror = mirror_of(state)
+  (request, step) = each(
+    ("NUMBER d 9", "nothing"),
+    ("NUMBER c 9", "STEP 5, CELL c 300 0 0 1 9, END"),
+    ("FREEZE c t1", "STEP 5, CELL c 300 0 0 1 3 frozen ann t1, END"),
+    ("POWER a 11", "STEP 5, CELL a 0 0 11 1 1, CELL d 450 0 0 1 4, END"),
+    ("REMOVE b", "STEP 5, GONE CELL b, GONE CELL c, END"),
+  )
+  expect ask(edit state, request) == "OK 5"
+  expect next_step(edit mirror, state) == step
+}
+
+test "a proposal appears when it's made, and goes in the step that applies its repair" {
+  var state = state_after(chain), mirror = mirror_of(state)
+  expect ask(edit state, "ADD e 400 0 0 1 2").ends_with("HELD 5")
+  expect next_step(edit mirror, state)
+    == "STEP 5, PROPOSAL 5 ann e 400 0 0 1 2, CLASH 2 e b via c, RENUMBER b 0, END"
+  expect ask(edit state, "ACCEPT 5") == "OK 6"
+  expect next_step(edit mirror, state) == "STEP 6, CELL b 150 0 0 1 0, GONE PROPOSAL 5, END"
+}
+
+test "a proposal is shown if it would bring a cell into the area or take one out, but not otherwise" {
+  var state = state_after(chain + ["ADD x 5000 0 0 2 1", "ADD y 100 0 0 2 1"])
+  var mirror = mirror_of(state)
+  (request, is_shown) = each(("MOVE x 0 0", true), ("TUNE a 2", true), ("MOVE x 150 0", false))
+  expect ask(edit state, request).ends_with("HELD 7")
+  expect next_step(edit mirror, state).contains("PROPOSAL 7") == is_shown
+}
+
+test "a mirror that fell behind catches up in one step" {
+  var state = state_after(chain), mirror = mirror_of(state)
+  for request in ["NUMBER a 8", "NUMBER a 9", "NUMBER b 8"] { _ = ask(edit state, request) }
+
+  expect next_step(edit mirror, state) == "STEP 7, CELL a 0 0 0 1 9, CELL b 150 0 0 1 8, END"
+}
