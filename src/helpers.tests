@@ -19,6 +19,7 @@ pub fn ask(edit state: State, line: Str, engineer: Name = "ann") -> Text {
 fn respond(edit state: State, engineer: Name, line: Str) -> Text {
   match requests.parse(line) {
     :show(name) => commands.show(state, name)
+    :watch(_) | :unwatch => panic("only a connection can have a mirror")
     :command(command) => commands.run(edit state, engineer, command)
   }
 }

@@ -1,9 +1,10 @@
 // Parses a line into a request. README.md lists the commands.
+import ./areas { Area }
 import ./cells { Channel, Coordinate, Identity, Name, Power, Signal }
 import ./proposals { ProposalId }
 import ./refusal { Refusal }
 
-pub type Request = show(Name) | command(Command)
+pub type Request = show(Name) | watch(Area) | unwatch | command(Command)
 
 // The requests that change the stored data.
 pub type Command =
@@ -23,13 +24,16 @@ pub type Change =
   | set_identity(Identity)
 
 const verbs: List<Text> = [
-  "SHOW", "ADD", "MOVE", "POWER", "TUNE", "NUMBER", "REMOVE", "FREEZE", "THAW", "ACCEPT", "REJECT",
+  "SHOW", "WATCH", "UNWATCH", "ADD", "MOVE", "POWER", "TUNE", "NUMBER", "REMOVE", "FREEZE", "THAW",
+  "ACCEPT", "REJECT",
 ]
 
 pub fn parse(line: [u8]) -> Request {
   text = line.utf8() else fail Refusal.unknown
   match text.words().list() {
     ["SHOW", name] => :show(parse_name(name))
+    ["WATCH", x1, y1, x2, y2] => :watch(parse_area(x1, y1, x2, y2))
+    ["UNWATCH"] => :unwatch
     ["ADD", name, x, y, power, channel] =>
       change_to(name, :add(parse_signal(x, y, power, channel), none))
     ["ADD", name, x, y, power, channel, identity] =>
@@ -49,6 +53,13 @@ pub fn parse(line: [u8]) -> Request {
 }
 
 fn change_to(name: Str, change: Change) -> Request { :command(:change(parse_name(name), change)) }
+
+fn parse_area(x1: Str, y1: Str, x2: Str, y2: Str) -> Area {
+  (west, south) = (parse_coordinate(x1), parse_coordinate(y1))
+  (east, north) = (parse_coordinate(x2), parse_coordinate(y2))
+  if west > east or south > north { fail Refusal.bad("area") }
+  Area { west, south, east, north }
+}
 
 fn parse_signal(x: Str, y: Str, power: Str, channel: Str) -> Signal {
   Signal {

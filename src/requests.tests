@@ -13,6 +13,8 @@ test "a bad argument is named" {
   expect parse("ADD a 0 0 {each(-1, 61)} 0 0") fails :bad("power")
   expect parse("ADD a 0 0 0 {each(-1, 262144)} 0") fails :bad("channel")
   expect parse("ADD a 0 0 0 0 {each(-1, 504)}") fails :bad("identity")
+  expect parse(each("WATCH 1 0 0 0", "WATCH 0 1 0 0")) fails :bad("area")
+  expect parse("ACCEPT first") fails :bad("proposal")
 }
 
 test "a command with too few or too many words is told from a line that isn't one" {

@@ -8,6 +8,7 @@ import server/listener
 import server/rules
 import ./cells { Name }
 import ./commands
+import ./mirror { Mirror }
 import ./refusal { Refusal }
 import ./replies
 import ./requests
@@ -27,10 +28,15 @@ pub fn handle_connection(edit connection: listener.Connection, tokens: config.To
 
   // An engineer may be silent for hours. TCP keepalive drops a dead connection.
   connection.idle_timeout = forever
+  var watched: Mirror? = none
   loop {
-    connection.mark_idle()  // A shutdown doesn't wait for a connection that is between requests.
-    line = connection.read_line(max_line_size)
-    reply = respond(engineer, line) catch e {
+    line = if edit watched is some(mirror) {
+      read_while_mirroring(edit connection, edit mirror)
+    } else {
+      read_request(edit connection)
+    }
+
+    reply = respond(engineer, edit watched, line) catch e {
       match e {
         // The client may be speaking another protocol, so its later lines mustn't run as commands.
         Refusal(:unknown) => return connection.send(replies.refused(:unknown))
@@ -49,8 +55,7 @@ pub fn handle_connection(edit connection: listener.Connection, tokens: config.To
 // Reads the first line, and returns the engineer whose token it has. Any other client is told why
 // it's being turned away.
 fn sign_in(edit connection: listener.Connection, tokens: config.Tokens) -> Name? {
-  connection.mark_idle()
-  line = connection.read_line(max_line_size).utf8_lossy()
+  line = read_request(edit connection).utf8_lossy()
   ["HELLO", token] = line.words().list() else {
     connection.send("ERR hello\n")
     return none
@@ -65,9 +70,37 @@ fn sign_in(edit connection: listener.Connection, tokens: config.Tokens) -> Name?
   none
 }
 
-fn respond(engineer: Name, line: [u8]) -> Text {
+fn read_request(edit connection: listener.Connection) -> List<u8> {
+  connection.mark_idle()  // A shutdown doesn't wait for a connection that is between requests.
+  connection.read_line(max_line_size)
+}
+
+// Sends steps until a request arrives. Only this task writes to the connection, so a step is never
+// mixed with a reply, and a client that reads slowly holds up nobody else.
+fn read_while_mirroring(edit connection: listener.Connection, edit mirror: Mirror) -> List<u8> {
+  loop {
+    if mirror.catch_up(database.state()) is some(step) { connection.send(replies.step(step)) }
+    news = database.watch(state => mirror.is_behind(state)) catch e {
+      Log.line("can't watch for changes: {e}")
+      fail listener.EndReason.aborted
+    }
+
+    connection.mark_idle()
+    return connection.read_line_or(max_line_size, news.key, () => news.is_due()) else continue
+  }
+}
+
+fn respond(engineer: Name, edit watched: Mirror?, line: [u8]) -> Text {
   match requests.parse(line) {
     :show(name) => commands.show(database.state(), name)
+    :watch(area) => {
+      watched = Mirror(area)
+      replies.ok(database.state().revision)
+    }
+    :unwatch => {
+      watched = none
+      replies.ok(database.state().revision)
+    }
     :command(command) =>
       database.change(rules.no_caller(), (state, _) => commands.run(edit state, engineer, command))
   }
