@@ -1,4 +1,5 @@
 // These tests run the real main on a simulated network, disk and clock.
+import tasks
 import server/scenarios {
   checkpoint, close, power_loss, send_sigterm, set_disk_fault, start, wait, write_bytes,
 }
@@ -161,5 +162,108 @@ test "a step doesn't wait for the rest of a request, or spoil it" {
     expect send("ann", "ADD a 0 0 0 1 7") == "OK 1"
     expect receive("bo") == "STEP 1\nCELL a 0 0 0 1 7\nEND"
     expect send("bo", "W a") == "CELL a 0 0 0 1 7\nOK 1"
+  })
+}
+
+test "a viewer who stops reading holds up nobody, and then catches up" {
+  with_server(() => {
+    _ = send("bo", "WATCH 0 0 0 0")
+
+    // The replies to these are more than the connection can hold.
+    adds = List.filled_by(40, i => "ADD {"c".repeat(28)}{i} 0 0 0 1")
+    _ = send("ann", adds.join("\n"))
+    _ = write_bytes("bo", "WATCH 0 0 0 0\n".repeat(100), 0s)
+
+    expect send("ann", "ADD late 0 0 0 2") == "OK 41"
+
+    // Bo's last WATCH was only read after Ann's change.
+    received = receive("bo")
+    expect received.contains("OK 41\nSTEP 41\n") and received.ends_with("CELL late 0 0 0 2 0\nEND")
+  })
+}
+
+// ## Races and failures
+
+// Sends the two requests at once, and returns the last line of Ann's reply and of Bo's.
+fn race(anns: Str, bos: Str) -> (Text, Text) {
+  simulate(
+    only: [],
+    () => tasks.all(() => last_line(send("ann", anns)), () => last_line(send("bo", bos))),
+  )
+}
+
+fn last_line(reply: Str) -> Text { reply.lines().last() else "" }
+
+// In proposal 3, b is added next to a, which is renumbered from 7 to 1.
+fn propose_repair() {
+  expect send("ann", "ADD a 0 0 0 1 7\nADD far 900 0 0 1 0") == "OK 1\nOK 2"
+  expect send("ann", "ADD b 100 0 0 1 7").ends_with("RENUMBER a 1\nHELD 3")
+}
+
+test "of two edits that clash only with each other, one is held" {
+  with_server(() => {
+    expect send("ann", "ADD hub 0 0 0 1 0") == "OK 1"
+    replies = race("ADD a -150 0 0 1 7", "ADD b 150 0 0 1 7")
+    expect replies == ("OK 2", "HELD 3") or replies == ("HELD 3", "OK 2")
+  })
+}
+
+test "a proposal that two engineers accept at once is applied once" {
+  with_server(() => {
+    propose_repair()
+    replies = race("ACCEPT 3", "ACCEPT 3")
+    expect replies == ("OK 4", "ERR closed 3") or replies == ("ERR closed 3", "OK 4")
+  })
+}
+
+test "a freeze that races a repair either stops it or comes after it" {
+  with_server(() => {
+    propose_repair()
+    replies = race("ACCEPT 3", "FREEZE a t1")
+    shown = send("bo", "SHOW a")
+    if replies.0 == "OK 4" {
+      expect replies.1 == "OK 5" and shown.starts_with("CELL a 0 0 0 1 1 frozen bo t1\n")
+    } else {
+      expect replies == ("ERR frozen a", "OK 4") and shown == "CELL a 0 0 0 1 7 frozen bo t1\nOK 4"
+    }
+  })
+}
+
+test "two repairs that pick the same identity can't both be accepted" {
+  with_server(() => {
+    propose_repair()
+    expect send("bo", "ADD c -150 0 0 1 9") == "OK 4"
+    expect send("bo", "ADD d -250 0 0 1 9").ends_with("RENUMBER c 1\nHELD 5")
+    replies = race("ACCEPT 3", "ACCEPT 5")
+    expect replies == ("OK 6", "ERR clash") or replies == ("ERR clash", "OK 6")
+  })
+}
+
+// This runs many times, each with a different fault inside `simulate`: a crash, a power loss, a
+// full disk or a failed sync, at each write and sync in turn.
+test "whatever fails, a repair is saved whole or not at all, and is kept if anyone heard of it" {
+  with_server(() => {
+    propose_repair()
+    _ = send("bo", "WATCH 0 0 0 0")
+    reply = simulate(() => send("ann", "ACCEPT 3"))
+    pushed = receive("bo")
+
+    repaired = "CELL a 0 0 0 1 1\nCELL b 100 0 0 1 7"
+    expect pushed == "" or pushed == "STEP 4\n{repaired}\nGONE PROPOSAL 3\nEND"
+
+    sign_in("cy")
+    mirror = send("cy", "WATCH 0 0 0 0")
+    if mirror != "OK 4\nSTEP 4\n{repaired}\nEND" {
+      expect reply != "OK 4" and pushed == ""
+      expect mirror == """
+        OK 3
+        STEP 3
+        CELL a 0 0 0 1 7
+        PROPOSAL 3 ann b 100 0 0 1 7
+        CLASH 7 b a
+        RENUMBER a 1
+        END
+        """
+    }
   })
 }
