@@ -2,6 +2,7 @@
 // only what's on disk.
 import error
 import net
+import tasks
 import server/auth_throttle
 import server/config
 import server/listener
@@ -16,8 +17,15 @@ import ./state { database }
 
 const max_line_size = 1_024
 
+// Catching up reads the whole network, so a mirror then rests, until a request arrives or for this
+// many times as long as it took. Otherwise each edit in a burst would wait for every mirror.
+const rest_per_work = 150
+const max_rest = 500ms
+const never_woken = tasks.Notify.new()
+
 pub const options: listener.Options = listener.Options {
   files_per_connection: 0,
+  memory_per_connection: 4 << 20,  // A mirror may hold every cell.
   request_read_timeout: 30s,
   shutdown_timeout: 4s,
 }
@@ -79,13 +87,19 @@ fn read_request(edit connection: listener.Connection) -> List<u8> {
 // mixed with a reply, and a client that reads slowly holds up nobody else.
 fn read_while_mirroring(edit connection: listener.Connection, edit mirror: Mirror) -> List<u8> {
   loop {
-    if mirror.catch_up(database.state()) is some(step) { connection.send(replies.step(step)) }
+    started = Clock.monotonic()
+    next = mirror.catch_up(database.state())
+    work = Clock.monotonic() - started
+    if next is some(step) { connection.send(replies.step(step)) }
+
+    connection.mark_idle()
+    _ = connection.wait_for_input_or(never_woken, min(work * rest_per_work, max_rest), () => false)
+
     news = database.watch(state => mirror.is_behind(state)) catch e {
       Log.line("can't watch for changes: {e}")
       fail listener.EndReason.aborted
     }
 
-    connection.mark_idle()
     return connection.read_line_or(max_line_size, news.key, () => news.is_due()) else continue
   }
 }
