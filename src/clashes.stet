@@ -1,19 +1,53 @@
 // Finds the identity clashes that a cell is part of.
 import ./cells { Cell, Identity, Name, NamedCell }
-import ./coverage { overlap }
+import ./coverage { disks_overlap, overlap }
 
 // Two cells that have the same identity. They're neighbors, or else both are neighbors of `via`.
 pub data Clash { identity: Identity, first: Name, second: Name, via: Name? }
 
+// Whether two cells have one identity, and both overlap `hub`. A cell overlaps itself, so this is
+// also true of two neighbors, with either as the hub.
+pub spec fn confuses(hub: Cell, a: Cell, b: Cell) -> Bool {
+  a.identity == b.identity
+    and disks_overlap(hub.signal, a.signal)
+    and disks_overlap(hub.signal, b.signal)
+}
+
+// Whether a cell has no clash with any of the others, and causes none between two of them.
+pub spec fn fits_among(all: [NamedCell], name: Name, cell: Cell) -> Bool {
+  every (a, first) in all {
+    if a != name {
+      not confuses(cell, cell, first) and every (b, second) in all {
+        if b != name and b != a {
+          not confuses(second, cell, first) and not confuses(cell, first, second)
+        }
+      }
+    }
+  }
+}
+
+pub spec fn has_distinct_names(all: [NamedCell]) -> Bool {
+  every j in 0..all.size, i in 0..j { all[i].0 != all[j].0 }
+}
+
 // Returns the clashes that this cell has with others, and then those between two of its neighbors.
 // `all` may include the cell itself.
 pub fn around(all: [NamedCell], name: Name, cell: Cell) -> List<Clash> {
+  claim if has_distinct_names(all) { result.is_empty() == fits_among(all, name, cell) }
+
   neighbors = coverage.neighbors(all, name, cell)
   with_others(all, name, cell, neighbors) + between_neighbors(name, neighbors)
 }
 
 // A cell that's two hops away is listed once, by way of the first neighbor that they share.
 fn with_others(all: [NamedCell], name: Name, cell: Cell, neighbors: [NamedCell]) -> List<Clash> {
+  claim result.is_empty() == every (other, its) in all {
+    if other != name and its.identity == cell.identity {
+      not disks_overlap(cell.signal, its.signal)
+        and every (_, hub) in neighbors { not disks_overlap(hub.signal, its.signal) }
+    }
+  }
+
   var found = List<Clash>()
   for (other, its) in all {
     if its.identity != cell.identity or other == name { continue }
@@ -31,6 +65,10 @@ fn with_others(all: [NamedCell], name: Name, cell: Cell, neighbors: [NamedCell])
 // Each neighbor is only paired with the first that has its identity, so there are fewer clashes
 // than neighbors.
 fn between_neighbors(name: Name, neighbors: [NamedCell]) -> List<Clash> {
+  claim result.is_empty() == every j in 0..neighbors.size, i in 0..j {
+    neighbors[i].1.identity != neighbors[j].1.identity
+  }
+
   var found = List<Clash>()
   for at, (second, its) in neighbors {
     if neighbors[..at].first_where(((_, twin)) => twin.identity == its.identity)

@@ -11,6 +11,21 @@ import ./requests { Change, Command }
 import ./state { State }
 
 pub fn run(edit state: State, engineer: Name, command: Command) -> Text {
+  // A freeze lasts until the engineer who made it thaws that cell.
+  claim every name: Name {
+    if succeeds and (old state).network.freezes.row(name) is some(freeze) {
+      state.network.freezes.row(name) == freeze
+        or (command is :thaw(thawed) and thawed == name and engineer == freeze.engineer)
+    }
+  }
+
+  // Accepting a proposal does just what it says, to cells that are still as it found them.
+  claim if succeeds and command is :accept(id) {
+    (old state).proposals.open.row(id) is some(proposal)
+      and state.network.follows((old state).network, proposal.updates())
+      and state.proposals.open.row(id) is none
+  }
+
   state.revision += 1
   match command {
     :change(name, change) => return change_cell(edit state, engineer, name, change)

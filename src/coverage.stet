@@ -14,8 +14,22 @@ const reaches: List<Reach> =
 
 pub fn reach(power: Power) -> Reach { reaches[power] }
 
-// Disks that only touch don't overlap. A signal overlaps itself.
+// Disks that only touch don't overlap.
+pub spec fn disks_overlap(a: Signal, b: Signal) -> Bool {
+  opaque
+  distance_squared = (a.x - b.x) * (a.x - b.x) + (a.y - b.y) * (a.y - b.y)
+  sum_of_reaches = reach(a.power) + reach(b.power)
+  a.channel == b.channel and distance_squared < sum_of_reaches * sum_of_reaches
+}
+
+pub proof fn overlap_is_mutual() {
+  claim every a: Signal, b: Signal { disks_overlap(a, b) == disks_overlap(b, a) }
+  claim every a: Signal { disks_overlap(a, a) }
+}
+
 pub fn overlap(a: Signal, b: Signal) -> Bool {
+  claim result == disks_overlap(a, b)
+
   dx = a.x - b.x
   dy = a.y - b.y
   limit = reach(a.power) + reach(b.power)

@@ -2,6 +2,7 @@
 import server/store
 import ./cells { Cell, Name, NamedCell, Update }
 import ./clashes
+import ./coverage
 import ./refusal { Refusal }
 
 const max_cells = 10_000
@@ -18,6 +19,25 @@ pub Network is store.Tables
 
 pub fn Network.new() -> Network { Network {} }
 
+// No two cells with one identity are neighbors, or are both neighbors of a third.
+pub spec fn Network.is_clash_free(self) -> Bool {
+  every hub: Name, a: Name, b: Name { not @has_clash(hub, a, b) }
+}
+
+pub spec fn Network.has_clash(self, hub: Name, a: Name, b: Name) -> Bool {
+  a != b
+    and @cells.row(hub) is some(middle)
+    and @cells.row(a) is some(first)
+    and @cells.row(b) is some(second)
+    and clashes.confuses(middle, first, second)
+}
+
+spec fn Network.is_clear_around(self, name: Name) -> Bool {
+  every a: Name, b: Name {
+    not @has_clash(name, a, b) and not @has_clash(a, name, b) and not @has_clash(a, b, name)
+  }
+}
+
 pub fn Network.cell(self, name: Name) -> Cell { @cells.get(name) else fail Refusal.missing(name) }
 
 // Returns every cell, in the order of their names.
@@ -27,20 +47,72 @@ pub fn Network.list(self) -> List<NamedCell> { @cells.all().to_list() }
 // a frozen cell would be renumbered or if a clash would be left. If this fails, discard the
 // network.
 pub fn Network.apply(edit self, updates: [Update]) {
-  for update in updates {
-    if @cells.get(update.name) != update.before { fail Refusal.stale(update.name) }
-    if update.before?.identity != update.after.identity { @check_not_frozen(update.name) }
-    @cells.put(update.name, update.after)
-  }
+  claim if succeeds and (old self).is_clash_free() { @is_clash_free() }
+  claim if fails :clash(_) { not @is_clash_free() }
+  claim if succeeds { @follows(old self, updates) }
+  claim if succeeds { @keeps_frozen_identities(old self) }
+  claim identical(@freezes, old @freezes)
 
+  @put_all(updates)
   if @cells.size() > max_cells { fail Refusal.full }
 
   // There was no clash before, so any that there is now has one of these cells in it.
   all = @list()
-  for update in updates {
-    found = clashes.around(all, update.name, @cell(update.name))
+  for at, update in updates {
+    invariant every done in updates[..at] { @is_clear_around(done.name) }
+
+    cell = @cells.get(update.name) else panic("each updated cell has just been stored")
+    found = clashes.around(all, update.name, cell)
+    proof @fits_if_clear(update.name, cell)
     if not found.is_empty() { fail Refusal.clash(found) }
   }
+}
+
+fn Network.put_all(edit self, updates: [Update]) {
+  claim if succeeds { @follows(old self, updates) }
+  claim if succeeds { @keeps_frozen_identities(old self) }
+  claim identical(@freezes, old @freezes)
+  claim never fails :clash(_)
+
+  for at, update in updates {
+    invariant @follows(old self, updates[..at])
+    invariant @keeps_frozen_identities(old self)
+
+    if @cells.get(update.name) != update.before { fail Refusal.stale(update.name) }
+    if update.before?.identity != update.after.identity { @check_not_frozen(update.name) }
+    @cells.put(update.name, update.after)
+  }
+}
+
+// Each cell that the updates name was as its first update expects, and is now as its last one
+// leaves it. No other cell has changed.
+pub spec fn Network.follows(self, was: Network, updates: [Update]) -> Bool {
+  every name: Name {
+    if every update in updates { update.name != name } { @cells.row(name) == was.cells.row(name) }
+  }
+    and every i, update in updates {
+      (if every j in 0..i { updates[j].name != update.name } {
+        was.cells.row(update.name) == update.before
+      })
+        and (if every j in i + 1..updates.size { updates[j].name != update.name } {
+          @cells.row(update.name) == update.after
+        })
+    }
+}
+
+pub spec fn Network.keeps_frozen_identities(self, was: Network) -> Bool {
+  every name: Name {
+    if was.freezes.row(name) is not none {
+      @cells.row(name)?.identity == was.cells.row(name)?.identity
+    }
+  }
+}
+
+proof fn Network.fits_if_clear(self, name: Name, cell: Cell) {
+  require @cells.row(name) == cell
+  claim clashes.fits_among(@cells.entries(), name, cell) == @is_clear_around(name)
+
+  coverage.overlap_is_mutual()
 }
 
 pub fn Network.remove(edit self, name: Name) {

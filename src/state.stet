@@ -16,6 +16,20 @@ pub const database = saved_state.Database<State>.new()
 
 pub fn State.new() -> State { State {} }
 
+pub proof fn new_network_is_clash_free() { claim State {}.network.is_clash_free() }
+
 pub State is saved_state.Stored {
-  fn rules(_before: State, _after: State, edit _tx: saved_state.Tx) {}
+  fn rules(before: State, after: State, edit tx: saved_state.Tx) {
+    frozen_cells_are_kept = after.network.cells.all_changes(
+      before.network.cells,
+      (name, was, now) => was?.identity == now?.identity or not before.network.freezes.has(name),
+    )
+    kept = tx.keeps_rule("a frozen cell is never renumbered or removed", frozen_cells_are_kept)
+    proved require kept
+
+    // This one is only proved. Testing it here would repeat the work of `Network.apply`.
+    if not tx.skips_proof {
+      proved require if before.network.is_clash_free() { after.network.is_clash_free() }
+    }
+  }
 }
