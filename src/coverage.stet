@@ -27,6 +27,16 @@ pub proof fn overlap_is_mutual() {
   claim every a: Signal { disks_overlap(a, a) }
 }
 
+// Whether the squares that enclose the two disks overlap.
+pub spec fn squares_overlap(a: Signal, b: Signal) -> Bool {
+  limit = reach(a.power) + reach(b.power)
+  -limit < a.x - b.x < limit and -limit < a.y - b.y < limit
+}
+
+pub proof fn disk_is_in_square(a: Signal, b: Signal) {
+  claim if disks_overlap(a, b) { squares_overlap(a, b) }
+}
+
 pub fn overlap(a: Signal, b: Signal) -> Bool {
   claim result == disks_overlap(a, b)
 

@@ -3,7 +3,7 @@
 // queue.
 import ./areas { Area }
 import ./cells { Cell, Name }
-import ./network { Freeze }
+import ./network { Freeze, Network }
 import ./proposals { Proposal, ProposalId }
 import ./state { State }
 
@@ -32,33 +32,103 @@ pub fn Mirror.is_behind(self, state: State) -> Bool { @revision != state.revisio
 // Returns none if nothing that it shows has changed. There's always a first step, so that a client
 // knows when its mirror is complete.
 pub fn Mirror.catch_up(edit self, state: State) -> Step? {
+  claim if (old self).is_behind(state) { shows(@area, @cells, state.network) }
+  claim if result is some(step) {
+    lead_to(step.events, old @cells, @cells)
+  } else {
+    @cells == old @cells
+  }
+
+  claim not @is_behind(state) and @area == old @area
+
   if not @is_behind(state) { return none }
   is_first = @revision is none
   @revision = state.revision
 
-  var events = List<Event>()
-  @update_cells(state, edit events)
-  @update_proposals(state, edit events)
+  cells = cells_for(@area, state.network)
+  var events = differences(@cells, cells)
+  @cells = cells
+  events.append(@update_proposals(state))
   if is_first or not events.is_empty() { Step { revision: state.revision, events } } else { none }
 }
 
-fn Mirror.update_cells(edit self, state: State, edit events: List<Event>) {
-  var cells = Map<Name, Mirrored>()
-  for (name, cell) in @area.affecting(state.network.list()) {
-    mirrored = Mirrored { cell, freeze: state.network.freezes.get(name) }
-    if @cells.get(name) != mirrored { events.push(:cell(name, mirrored)) }
-    cells[name] = mirrored
+// The cells are just those that affect the area, each as it is in the network.
+spec fn shows(area: Area, cells: Map<Name, Mirrored>, network: Network) -> Bool {
+  every name: Name {
+    if network.cells.row(name) is some(cell)
+        and area.is_affected_by(network.cells.entries(), cell) {
+      cells.get(name) is some(it) and it.cell == cell and it.freeze == network.freezes.row(name)
+    } else {
+      not cells.has(name)
+    }
   }
-
-  for name, _ in @cells {
-    if not cells.has(name) { events.push(:cell_gone(name)) }
-  }
-
-  @cells = cells
 }
 
-fn Mirror.update_proposals(edit self, state: State, edit events: List<Event>) {
-  var proposals = Set<ProposalId>()
+// A client that has `was`, and applies the events in any order, then has `now`.
+spec fn lead_to(events: [Event], was: Map<Name, Mirrored>, now: Map<Name, Mirrored>) -> Bool {
+  are_true = every event in events {
+    match event {
+      :cell(name, mirrored) => now.get(name) == mirrored
+      :cell_gone(name) => not now.has(name)
+      :proposal(_, _) | :proposal_gone(_) => true
+    }
+  }
+
+  has_each_change = every name, mirrored in now {
+    was.get(name) == mirrored or events.has(:cell(name, mirrored))
+  }
+
+  has_each_removal = every name, _ in was { now.has(name) or events.has(:cell_gone(name)) }
+  are_true and has_each_change and has_each_removal
+}
+
+fn cells_for(area: Area, network: Network) -> Map<Name, Mirrored> {
+  claim shows(area, result, network)
+
+  var cells = Map<Name, Mirrored>()
+  affecting = area.affecting(network.list())
+  prove every (name, cell) in affecting { network.cells.row(name) == cell }
+
+  for at, (name, cell) in affecting {
+    invariant every (done, _) in affecting[..at] { cells.has(done) }
+    invariant every done, it in cells {
+      network.cells.row(done) == it.cell
+        and it.freeze == network.freezes.row(done)
+        and area.is_affected_by(network.cells.entries(), it.cell)
+    }
+
+    cells[name] = Mirrored { cell, freeze: network.freezes.get(name) }
+  }
+
+  cells
+}
+
+fn differences(was: Map<Name, Mirrored>, now: Map<Name, Mirrored>) -> List<Event> {
+  claim lead_to(result, was, now)
+
+  var events = List<Event>()
+  for name, mirrored in now {
+    invariant every done, it in now {
+      _rest.has(done) or was.get(done) == it or events.has(:cell(done, it))
+    }
+
+    if was.get(name) != mirrored { events.push(:cell(name, mirrored)) }
+  }
+
+  for name, _ in was {
+    invariant every done, it in now { was.get(done) == it or events.has(:cell(done, it)) }
+
+    if not now.has(name) { events.push(:cell_gone(name)) }
+  }
+
+  events
+}
+
+fn Mirror.update_proposals(edit self, state: State) -> List<Event> {
+  claim every event in result { event is :proposal(_, _) | :proposal_gone(_) }
+  claim identical(self, Mirror { ..old self, proposals: @proposals })
+
+  var proposals = Set<ProposalId>(), events = List<Event>()
   for row in state.proposals.open.all() {
     id = row.key()
     if not @is_concerned_by(row.value()) { continue }
@@ -71,6 +141,7 @@ fn Mirror.update_proposals(edit self, state: State, edit events: List<Event>) {
   }
 
   @proposals = proposals
+  events
 }
 
 // A repair only renumbers cells that are in its clashes, so those are covered too.

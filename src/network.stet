@@ -87,17 +87,16 @@ fn Network.put_all(edit self, updates: [Update]) {
 // Each cell that the updates name was as its first update expects, and is now as its last one
 // leaves it. No other cell has changed.
 pub spec fn Network.follows(self, was: Network, updates: [Update]) -> Bool {
-  every name: Name {
+  others_are_kept = every name: Name {
     if every update in updates { update.name != name } { @cells.row(name) == was.cells.row(name) }
   }
-    and every i, update in updates {
-      (if every j in 0..i { updates[j].name != update.name } {
-        was.cells.row(update.name) == update.before
-      })
-        and (if every j in i + 1..updates.size { updates[j].name != update.name } {
-          @cells.row(update.name) == update.after
-        })
-    }
+
+  others_are_kept and every i, update in updates {
+    is_first = every j in 0..i { updates[j].name != update.name }
+    is_last = every j in i + 1..updates.size { updates[j].name != update.name }
+    (not is_first or was.cells.row(update.name) == update.before)
+      and (not is_last or @cells.row(update.name) == update.after)
+  }
 }
 
 pub spec fn Network.keeps_frozen_identities(self, was: Network) -> Bool {
