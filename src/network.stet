@@ -74,10 +74,7 @@ fn Network.put_all(edit self, updates: [Update]) {
   claim identical(@freezes, old @freezes)
   claim never fails :clash(_)
 
-  for at, update in updates {
-    invariant @follows(old self, updates[..at])
-    invariant @keeps_frozen_identities(old self)
-
+  for update in updates {
     if @cells.get(update.name) != update.before { fail Refusal.stale(update.name) }
     if update.before?.identity != update.after.identity { @check_not_frozen(update.name) }
     @cells.put(update.name, update.after)
@@ -110,8 +107,6 @@ pub spec fn Network.keeps_frozen_identities(self, was: Network) -> Bool {
 proof fn Network.fits_if_clear(self, name: Name, cell: Cell) {
   require @cells.row(name) == cell
   claim clashes.fits_among(@cells.entries(), name, cell) == @is_clear_around(name)
-
-  coverage.overlap_is_mutual()
 }
 
 pub fn Network.remove(edit self, name: Name) {
