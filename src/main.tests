@@ -72,6 +72,14 @@ test "an engineer stays connected through a long silence" {
   })
 }
 
+test "a command with a mistake is refused, and the connection carries on" {
+  with_server(() => {
+    expect send("ann", "MOVE a 1") == "ERR arguments"
+    expect send("ann", "ADD a 0 0 61 1") == "ERR bad power"
+    expect send("ann", "ADD a 0 0 60 1\r") == "OK 1"
+  })
+}
+
 test "a line that isn't a command closes the connection, and the lines after it aren't run" {
   with_server(() => {
     (line, expected) = each(("EAT pears", "ERR unknown\n"), ("a".repeat(2_000)[..], "ERR long\n"))
