@@ -14,3 +14,17 @@
 4. I never see half of a repair: it reaches my mirror as one step.
 5. My mirror has every cell in my area, and every outside cell within two hops of one, as they are now.
 6. A change that was confirmed to me survives a crash, and one that was refused changes nothing.
+
+## Other rules
+- A repair never changes the number that an `ADD` or a `NUMBER` gave. After any other edit, the edited cell gives way first, unless it's frozen or no number is free for it.
+- Of a cell's neighbors that share a number, a frozen one keeps it, or else the first by name.
+- A new number is the free one that the fewest cells on the channel have, and on a tie the lowest.
+- A repair only renumbers cells that are in a clash, and never goes back on a choice. So where nearly all 504 numbers are in use within two hops, an edit may get `ERR exhausted` though some wider renumbering would work.
+- A proposal's `CLASH` lines name every cell in a clash, but not every pair of them. A refused `ACCEPT` only shows those around one of its cells.
+- A proposal never changes, so its `CLASH` lines are those at the time that it was made. It reserves nothing, and stays open if an `ACCEPT` is refused.
+- A proposal's id is the revision that saved it. An engineer can have 20 open, and another closes their oldest.
+- A proposal concerns a mirror if it would put its cell in the area, or if that cell or either cell of a clash is mirrored.
+- A cell has one freeze at a time, which outlasts connections and restarts. To thaw a cell for an engineer who has left, give their name a new token.
+- One step may cover several changes, if they come in a burst or the client reads slowly. After the first step, none is sent unless the mirror differs.
+- A client's mirror is sent that client's own change before the reply to its next request.
+- A client has a minute to sign in, and may then stay silent for ever. One that reads nothing of what it's sent for a minute is disconnected.

@@ -1,2 +1,110 @@
 # Shared cell identity plan
-A TCP server where radio engineers edit one test network's cells. SPEC.md says what it's for.
+A TCP server where radio engineers edit one test network's cells, and see identity clashes as they arise.
+
+Each cell has a position, a power, a channel and an identity from 0 to 503. Cells that overlap on one channel are *neighbors*. It's a *clash* if two neighbors, or two neighbors of one cell, have the same identity. An edit that would clash is held as a *proposal*, with renumberings that repair it, until someone accepts or rejects it. Each engineer can *mirror* an area, and is sent every change that affects it.
+
+## Running it
+    stet build
+    TOKENS=ann:replace-with-a-random-token tmp/main --listen 127.0.0.1:7000 --data data
+
+TOKENS has a `name:token` pair for each engineer, with commas between them. The network is saved in the `--data` folder. Connections aren't encrypted, so keep the port on a trusted network or behind a tunnel.
+
+Connect with any line client, such as `nc 127.0.0.1 7000`. Here a hub is moved between two cells that both have identity 7. The lines after `>` are the client's.
+
+    > HELLO replace-with-a-random-token
+    OK ann
+    > ADD west 0 0 0 1 7
+    OK 1
+    > ADD east 300 0 0 1 7
+    OK 2
+    > ADD hub 150 900 0 1
+    OK 3
+    > FREEZE west handover-test
+    OK 4
+    > MOVE hub 150 0
+    PROPOSAL 5 ann hub 150 0 0 1 0
+    CLASH 7 east west via hub
+    RENUMBER east 1
+    HELD 5
+    > WATCH -50 -50 50 50
+    OK 5
+    STEP 5
+    CELL west 0 0 0 1 7 frozen ann handover-test
+    PROPOSAL 5 ann hub 150 0 0 1 0
+    CLASH 7 east west via hub
+    RENUMBER east 1
+    END
+    > ACCEPT 5
+    OK 6
+    STEP 6
+    CELL east 300 0 0 1 1
+    CELL hub 150 0 0 1 0
+    GONE PROPOSAL 5
+    END
+
+## The distance model
+A cell covers a disk. At 0 to 9 dBm, it reaches 100, 107, 115, 123, 132, 141, 152, 162, 174 or 187 m, and each further 10 dB doubles that. Two cells overlap if they're closer than the sum of their reaches.
+
+## The protocol
+A request is one line of words, of at most 1,024 bytes. Positions are whole meters from -1000000 to 1000000, powers are 0 to 60 dBm, and channels are 0 to 262143. A name is 1 to 32 ASCII letters, digits, `-`, `_` or `.`.
+
+| Request | What it does |
+|-|-|
+| `HELLO token` | Signs in. It has to be the first line, and gets `OK engineer` |
+| `ADD cell x y power channel [identity]` | Adds a cell. Without an identity, it gets a free one |
+| `MOVE cell x y`, `POWER cell power`, `TUNE cell channel`, `NUMBER cell identity` | Changes one setting |
+| `REMOVE cell` | Removes a cell |
+| `FREEZE cell test`, `THAW cell` | Protects a cell's identity, until the same engineer thaws it |
+| `ACCEPT proposal` | Checks a proposal again, and makes its edit and its repair as one change |
+| `REJECT proposal` | Closes a proposal |
+| `SHOW cell` | Sends its `CELL` line, and `NEIGHBOR cell identity` for each neighbor |
+| `WATCH west south east north`, `UNWATCH` | Starts a new, empty mirror of a rectangle, or ends it |
+
+Replies come in order, and each ends with a line that begins with `OK`, `HELD` or `ERR`. `OK revision` gives the number of changes saved so far. `HELD proposal` means that the edit would clash, and follows the proposal's lines:
+
+    PROPOSAL id author cell x y power channel identity    the cell as the edit would leave it
+    CLASH identity cell cell [via cell]                   neighbors, or two neighbors of a third
+    RENUMBER cell identity                                the repair
+
+A mirror has the cells in its area, the outside cells within two hops of one, and the open proposals that concern them. It's updated by *steps*, which come between replies. A step runs from `STEP revision` to `END`, and a client should apply it whole. It can hold a proposal's lines, and these:
+
+    CELL cell x y power channel identity [frozen engineer test]
+    GONE CELL cell                                        removed, or no longer affects the area
+    GONE PROPOSAL id                                      closed, or no longer concerns the area
+
+| `ERR …` | Why |
+|-|-|
+| `arguments`, `bad WHAT` | The wrong number of arguments, or one that's malformed or out of range |
+| `missing CELL`, `exists CELL`, `thawed CELL` | There's no such cell, there already is one, or it isn't frozen |
+| `frozen CELL` | That cell's freeze is in the way. `CLASH` lines come first if it blocked a repair |
+| `exhausted CELL` | No free identity was found for that cell. `CLASH` lines come first if it blocked a repair |
+| `closed ID` | No open proposal has that id |
+| `stale CELL` | That cell has changed since the proposal was made |
+| `clash` | The proposal would now leave the clashes in the `CLASH` lines before this one |
+| `full` | The network already has 10,000 cells |
+| `hello`, `token`, `unknown`, `long`, `busy` | Not signed in, a wrong token, not a command, too long a line, or too many clients or wrong tokens. The connection is closed |
+| `down` | The change couldn't be confirmed. The connection is closed |
+
+A refused request changes nothing. But after `ERR down`, or no reply, a change may or may not have been saved, so look before you send it again.
+
+## What's proved
+The proofs take the library's store on trust.
+- A new network has no clash, and no change that the server can save brings one in.
+- No change renumbers or removes a frozen cell, and a freeze ends only when its engineer thaws that cell.
+- An accepted proposal is closed, and changes just the cells that it lists, to the values that it lists. Each of them was still as the proposal found it.
+- When a mirror catches up with a revision, it has exactly that revision's cells in its area and within two hops of one. The step's events cover the whole difference from what it had before.
+
+## What's only tested
+- The table of reaches, which the proofs' idea of overlap shares with the code.
+- That an edit without a clash is applied as it was asked, and that a proposal holds that edit and names its clashes.
+- That a repair works, renumbers as few cells as possible, and is found whenever freezes allow one and identities are plentiful. Random requests are compared with a slow model.
+- Which proposals a mirror shows, that it catches up after each change, and that steps and replies are written out correctly.
+- Signing in, engineers acting at once, and that a confirmed change survives a crash or a power failure.
+- Size. test/largest.py runs 10,000 cells, a repair of 502 and 100 viewers. An edit then takes a few milliseconds, and a mirror follows within about half a second.
+
+## The code
+- **cells**, **coverage** and **clashes** define a cell, overlap and a clash. Only **network** can change a cell.
+- **repair** searches for renumberings, and **proposals** holds them.
+- **areas** and **mirror** work out what each viewer is sent.
+- **requests** parses a line, **commands** carries it out, and **replies** writes the answer or the **refusal**.
+- **state** has what's saved, **talk** handles a connection, and **main** starts the server.
