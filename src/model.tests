@@ -110,6 +110,7 @@ fn Model.check_edit(edit self, name: Str, site: Site, is_pinned: Bool, reply: St
 
   expect clashing_pairs(sites).is_empty()
   @offers[numbers(verdict[1..])[0]] = offer
+  if @offers.size > 20 { @offers.swap_remove(@offers.keys().sorted()[0]) }
 }
 
 fn Model.check_accept(edit self, id: Int, reply: Str) {
