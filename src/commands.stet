@@ -22,7 +22,7 @@ pub fn run(edit state: State, engineer: Name, command: Command) -> Text {
   // Accepting a proposal does just what it says, to cells that are still as it found them.
   claim if succeeds and command is :accept(id) {
     (old state).proposals.open.row(id) is some(proposal)
-      and state.network.follows((old state).network, proposal.updates())
+      and state.network.follows((old state).network, [proposal.request] + proposal.renumberings)
       and state.proposals.open.row(id) is none
   }
 

@@ -87,7 +87,6 @@ fn cells_for(area: Area, network: Network) -> Map<Name, Mirrored> {
 
   var cells = Map<Name, Mirrored>()
   affecting = area.affecting(network.list())
-
   for at, (name, cell) in affecting {
     invariant every (done, _) in affecting[..at] { cells.has(done) }
     invariant every done, it in cells {
