@@ -2,6 +2,7 @@
 // SPEC.md and README.md, calls none of the real code, and only sees the lines that a client would.
 import random
 import ./areas { Area }
+import ./cells { Name }
 import ./helpers { ask }
 import ./mirror { Mirror }
 import ./replies
@@ -11,18 +12,28 @@ data Site { x: Int, y: Int, power: Int, channel: Int, identity: Int }
 
 type Sites = Map<Text, Site>
 
-// What a proposal expects to find under each name that it changes, and what it leaves there.
-data Offer { expected: List<(Text, Site?)>, changed: Sites }
+data Hold { engineer: Text, test_name: Text }
 
-type Model { sites: Sites = Map(), frozen: Set<Text> = Set(), offers: Map<Int, Offer> = Map() }
+// What a proposal expects to find under each name that it changes, and what it leaves there.
+data Offer { author: Text, expected: List<(Text, Site?)>, changed: Sites }
+
+type Model {
+  sites: Sites = Map(),
+  frozen: Map<Text, Hold> = Map(),
+  offers: Map<Int, Offer> = Map(),
+  revision: Int = 0,
+}
 
 // ## The rules
 
+fn reach(power: Int) -> Int {
+  [100, 107, 115, 123, 132, 141, 152, 162, 174, 187][power % 10] * 2.pow(power / 10)
+}
+
 fn are_neighbors(sites: Sites, first: Str, second: Str) -> Bool {
   (a, b) = (sites[first], sites[second])
-  reaches = Map.of_pairs([(0, 100.0), (10, 200.0)])
   distance = F64((a.x - b.x).pow(2) + (a.y - b.y).pow(2)).sqrt()
-  first != second and a.channel == b.channel and distance < reaches[a.power] + reaches[b.power]
+  first != second and a.channel == b.channel and distance < F64(reach(a.power) + reach(b.power))
 }
 
 fn are_within_two_hops(sites: Sites, a: Str, b: Str) -> Bool {
@@ -61,23 +72,34 @@ fn numbers(words: [Str]) -> List<Int> {
   words.map(word => word.to_int() else panic("not a number"))
 }
 
-fn site_from(words: [Str]) -> Site {
-  values = numbers(words[..5])
-  Site { x: values[0], y: values[1], power: values[2], channel: values[3], identity: values[4] }
+fn Site.settings(self) -> Text { "{@x} {@y} {@power} {@channel} {@identity}" }
+
+fn Model.cell_line(self, name: Str) -> Text {
+  line = "CELL {name} {@sites[name].settings()}"
+  if @frozen.get(name) is some(hold) {
+    "{line} frozen {hold.engineer} {hold.test_name}"
+  } else {
+    line
+  }
 }
 
-fn Model.check_edit(edit self, name: Str, site: Site, is_pinned: Bool, reply: Str) {
+fn Model.check_saved(edit self, reply: Str) {
+  @revision += 1
+  expect reply == "OK {@revision}"
+}
+
+fn Model.check_edit(edit self, engineer: Str, name: Str, site: Site, is_pinned: Bool, reply: Str) {
   if @frozen.has(name) and @sites[name].identity != site.identity {
     expect reply == "ERR frozen {name}"
     return
   }
 
-  var sites = copy @sites, fixed = copy @frozen
+  var sites = copy @sites, fixed = Set.of(@frozen.keys())
   sites[name] = site
   if is_pinned { fixed.add(name) }
   pairs = clashing_pairs(sites)
   if pairs.is_empty() {
-    expect reply.starts_with("OK ")
+    @check_saved(reply)
     @sites = sites
     return
   }
@@ -96,10 +118,11 @@ fn Model.check_edit(edit self, name: Str, site: Site, is_pinned: Bool, reply: St
     return
   }
 
-  expect verdict[0] == "HELD"
+  @revision += 1
+  expect verdict == ["HELD", "{@revision}"]
   renumberings = lines.filter(words => words[0] == "RENUMBER")
   expect renumberings.size == fewest
-  var offer = Offer { expected: [(name, @sites.get(name))], changed: Map() }
+  var offer = Offer { author: engineer, expected: [(name, @sites.get(name))], changed: Map() }
   offer.changed[name] = site
   for words in renumberings {
     expect not fixed.has(words[1])
@@ -109,73 +132,130 @@ fn Model.check_edit(edit self, name: Str, site: Site, is_pinned: Bool, reply: St
   }
 
   expect clashing_pairs(sites).is_empty()
-  @offers[numbers(verdict[1..])[0]] = offer
-  if @offers.size > 20 { @offers.swap_remove(@offers.keys().sorted()[0]) }
+  @offers[@revision] = offer
+  own = @offers.keys().filter(id => @offers[id].author == engineer).sorted()
+  if own.size > 20 { @offers.swap_remove(own[0]) }
 }
 
 fn Model.check_accept(edit self, id: Int, reply: Str) {
-  offer = copy @offers[id]
-  var sites = copy @sites
+  offer = copy @offers.get(id) else return check_refused(reply, "closed {id}")
+  var sites = copy @sites, obstacles = List<Text>()
   for name, site in offer.changed { sites[name] = site }
 
-  is_allowed = offer.expected.all(((name, site)) => @sites.get(name) == site)
-    and @frozen.all(name => sites[name].identity == @sites[name].identity)
-    and clashing_pairs(sites).is_empty()
-  expect reply.starts_with("OK ") == is_allowed
-  if is_allowed {
+  for (name, expected) in offer.expected {
+    if @sites.get(name) != expected {
+      obstacles.push("ERR stale {name}")
+    } else if @frozen.has(name) and sites[name].identity != @sites[name].identity {
+      obstacles.push("ERR frozen {name}")
+    }
+  }
+
+  if not obstacles.is_empty() {
+    expect obstacles.has(reply)  // README.md doesn't say which comes first.
+  } else if not clashing_pairs(sites).is_empty() {
+    expect reply.ends_with("\nERR clash")
+  } else {
+    @check_saved(reply)
     @sites = sites
     @offers.swap_remove(id)
   }
 }
 
-// The world is small, with few names and identities, so that cells often meet.
-fn Model.try_random_request(edit self, edit state: State, edit rng: random.Rng) {
-  name = "c{rng.below(7)}"
-  (x, y, identity) = (50 * rng.below(16), 50 * rng.below(4), rng.below(3))
+fn check_refused(reply: Str, reason: Str) { expect reply == "ERR {reason}" }
+
+fn Model.check_reject(edit self, id: Int, reply: Str) {
+  if @offers.swap_remove(id) is none { return check_refused(reply, "closed {id}") }
+  @check_saved(reply)
+}
+
+fn Model.check_remove(edit self, name: Str, reply: Str) {
+  if @frozen.has(name) { return check_refused(reply, "frozen {name}") }
+  @check_saved(reply)
+  @sites.swap_remove(name)
+}
+
+fn Model.check_freeze(edit self, name: Str, hold: Hold, reply: Str) {
+  if @frozen.has(name) { return check_refused(reply, "frozen {name}") }
+  @check_saved(reply)
+  @frozen[name] = hold
+}
+
+fn Model.check_thaw(edit self, engineer: Str, name: Str, reply: Str) {
+  hold = @frozen.get(name) else return check_refused(reply, "thawed {name}")
+  if hold.engineer != engineer { return check_refused(reply, "frozen {name}") }
+  @check_saved(reply)
+  @frozen.swap_remove(name)
+}
+
+fn Model.check_show(self, name: Str, reply: Str) {
+  neighbors = @sites.keys().sorted().filter(other => are_neighbors(@sites, name, other))
+  lines = neighbors.map(other => "NEIGHBOR {other} {@sites[other].identity}")
+  expect reply == ([@cell_line(name)] + lines + ["OK {@revision}"]).join("\n")
+}
+
+// ## Random requests
+
+const engineers: List<Name> = ["ann", "bo", "cy"]
+
+// Cells stand on a small grid, with few names and identities, so that they often meet. Each run has
+// powers within 10 dB of its lowest, and a grid to match.
+fn grid_step(lowest_power: Int) -> Int { reach(lowest_power) / 2 }
+
+fn Model.try_random_request(edit self, edit state: State, edit rng: random.Rng, lowest_power: Int) {
+  (engineer, name) = (engineers[rng.below(3)], "c{rng.below(7)}")
+  step = grid_step(lowest_power)
+  (x, y, identity) = (step * (rng.below(16) - 8), step * (rng.below(4) - 2), rng.below(3))
   site = copy @sites.get(name) else {
-    reply = ask(edit state, "ADD {name} {x} {y} 0 1 {identity}")
-    return @check_edit(name, Site { x, y, power: 0, channel: 1, identity }, true, reply)
+    if rng.below(4) == 0 {
+      verb = ["MOVE {name} 0 0", "REMOVE {name}", "FREEZE {name} t", "THAW {name}"][rng.below(4)]
+      return check_refused(ask(edit state, verb, engineer), "missing {name}")
+    }
+
+    added = Site { x, y, power: lowest_power, channel: 1, identity }
+    reply = ask(edit state, "ADD {name} {added.settings()}", engineer)
+    return @check_edit(engineer, name, added, true, reply)
   }
 
-  match rng.below(12) {
-    0..=2 => @check_edit(name, Site { ..site, x, y }, false, ask(edit state, "MOVE {name} {x} {y}"))
-    3 => {
-      power = 10 - site.power
-      @check_edit(name, Site { ..site, power }, false, ask(edit state, "POWER {name} {power}"))
+  // Mostly one of the latest proposals, and sometimes one that may be closed.
+  latest = @offers.keys().sorted().last_items(3) + [rng.below(@revision + 2)]
+  id = latest[rng.below(latest.size)]
+  match rng.below(20) {
+    0..=3 => {
+      reply = ask(edit state, "MOVE {name} {x} {y}", engineer)
+      @check_edit(engineer, name, Site { ..site, x, y }, false, reply)
     }
-    4 => {
+    4 | 5 => {
+      power = lowest_power + rng.below(11)
+      reply = ask(edit state, "POWER {name} {power}", engineer)
+      @check_edit(engineer, name, Site { ..site, power }, false, reply)
+    }
+    6 => {
       channel = 1 + rng.below(4) / 3
-      @check_edit(name, Site { ..site, channel }, false, ask(edit state, "TUNE {name} {channel}"))
+      reply = ask(edit state, "TUNE {name} {channel}", engineer)
+      @check_edit(engineer, name, Site { ..site, channel }, false, reply)
     }
-    5 | 6 => @check_edit(
-      name,
-      Site { ..site, identity },
-      true,
-      ask(edit state, "NUMBER {name} {identity}"),
-    )
-    7 => {
-      expect ask(edit state, "REMOVE {name}").starts_with("OK ") == not @frozen.has(name)
-      if not @frozen.has(name) { @sites.swap_remove(name) }
+    7..=9 => {
+      reply = ask(edit state, "NUMBER {name} {identity}", engineer)
+      @check_edit(engineer, name, Site { ..site, identity }, true, reply)
     }
-    8 => {
-      request = if @frozen.has(name) { "THAW {name}" } else { "FREEZE {name} t" }
-      expect ask(edit state, request).starts_with("OK ")
-      if not @frozen.add(name) { @frozen.swap_remove(name) }
+    10 => @check_remove(name, ask(edit state, "REMOVE {name}", engineer))
+    11 => {
+      hold = Hold { engineer, test_name: "t{rng.below(2)}" }
+      @check_freeze(name, hold, ask(edit state, "FREEZE {name} {hold.test_name}", engineer))
     }
-    else => if rng.choice(@offers.keys().sorted().last_items(3)) is some(id) {
-      @check_accept(id, ask(edit state, "ACCEPT {id}"))
-      if @offers.has(id) {
-        expect ask(edit state, "REJECT {id}").starts_with("OK ")
-        @offers.swap_remove(id)
-      }
-    }
+    12 | 13 => @check_thaw(engineer, name, ask(edit state, "THAW {name}", engineer))
+    14 => check_refused(ask(edit state, "ADD {name} {x} {y} 0 1", engineer), "exists {name}")
+    15 => @check_reject(id, ask(edit state, "REJECT {id}", engineer))
+    else => @check_accept(id, ask(edit state, "ACCEPT {id}", engineer))
   }
+
+  if @sites.has(name) { @check_show(name, ask(edit state, "SHOW {name}", engineer)) }
 }
 
 // ## Mirrors
 
-// Returns each cell that a mirror of the area should have, and whether it's frozen.
-fn Model.view(self, area: Area) -> Map<Text, (Site, Bool)> {
+// Returns the line of each cell that a mirror of the area should have.
+fn Model.view(self, area: Area) -> Map<Text, Text> {
   inside = @sites.keys().filter(name => {
     area.west <= @sites[name].x <= area.east and area.south <= @sites[name].y <= area.north
   })
@@ -184,19 +264,18 @@ fn Model.view(self, area: Area) -> Map<Text, (Site, Bool)> {
     inside.any(other => other == name or are_within_two_hops(@sites, other, name))
   })
 
-  Map.of(names, name => (name, (@sites[name], @frozen.has(name))))
+  Map.of(names, name => (name, @cell_line(name)))
 }
 
-type Viewer { area: Area, mirror: Mirror, cells: Map<Text, (Site, Bool)> = Map() }
+type Viewer { area: Area, mirror: Mirror, cells: Map<Text, Text> = Map() }
 
 fn Viewer.new(area: Area) -> Viewer { Viewer { area, mirror: Mirror(area) } }
 
 fn Viewer.check_step(edit self, state: State, model: Model) {
   if @mirror.catch_up(state) is some(step) {
     for line in replies.step(step).lines() {
-      words = line.words().list()
-      match words {
-        ["CELL", name, ..] => @cells[name] = (site_from(words[2..]), words.has("frozen"))
+      match line.words().list() {
+        ["CELL", name, ..] => @cells[name] = line
         ["GONE", "CELL", name] => expect @cells.swap_remove(name) is not none
         else => {}
       }
@@ -208,10 +287,12 @@ fn Viewer.check_step(edit self, state: State, model: Model) {
 
 test "replies and mirrors agree with the model" (seed: u32) {
   var rng = random.new(u64(seed)), state = State.new(), model = Model {}
-  var everything = Viewer(Area { west: 0, south: 0, east: 1_000, north: 1_000 })
-  var corner = Viewer(Area { west: 0, south: 50, east: 150, north: 150 })
-  for _ in 0..100 {
-    model.try_random_request(edit state, edit rng)
+  lowest_power = rng.below(51)
+  step = grid_step(lowest_power)
+  var everything = Viewer(Area { west: -50_000, south: -50_000, east: 50_000, north: 50_000 })
+  var corner = Viewer(Area { west: -8 * step, south: -step, east: -5 * step, north: step })
+  for _ in 0..150 {
+    model.try_random_request(edit state, edit rng, lowest_power)
     everything.check_step(state, model)
     if rng.below(2) == 0 { corner.check_step(state, model) }  // This one often falls behind.
   }
