@@ -14,8 +14,14 @@ type Sites = Map<Text, Site>
 
 data Hold { engineer: Text, test_name: Text }
 
-// What a proposal expects to find under each name that it changes, and what it leaves there.
-data Offer { author: Text, expected: List<(Text, Site?)>, changed: Sites }
+data Offer {
+  author: Text,
+  name: Text,
+  lines: List<Text>,              // As its author was sent them.
+  clashing: List<Text>,           // The cells that are in its clashes.
+  expected: List<(Text, Site?)>,  // What it expects to find under each name that it changes.
+  changed: Sites,                 // What it leaves there.
+}
 
 type Model {
   sites: Sites = Map(),
@@ -66,10 +72,35 @@ fn fewest_renumberings(sites: Sites, fixed: Set<Text>) -> Int? {
   repairs.map(choice => choice.size).min()
 }
 
+// With so few cells, the least used identity is one that no cell on the channel has.
+fn lowest_unused(sites: Sites, channel: Int) -> Int {
+  var identity = 0
+  while sites.any((_, site) => site.channel == channel and site.identity == identity) {
+    identity += 1
+  }
+
+  identity
+}
+
 // ## What each request should do
 
-fn numbers(words: [Str]) -> List<Int> {
-  words.map(word => word.to_int() else panic("not a number"))
+// Checks that each line is a real clash, and returns the cells that are in them.
+fn check_clash_lines(sites: Sites, lines: [Str]) -> List<Text> {
+  var clashing = List<Text>()
+  for line in lines {
+    words = line.words().list()
+    ["CLASH", identity, a, b, ..] = words else panic("not a clash: {line}")
+    expect a != b and "{sites[a].identity}" == identity and "{sites[b].identity}" == identity
+    match words[4..] {
+      [] => expect are_neighbors(sites, a, b)
+      ["via", hub] => expect are_neighbors(sites, hub, a) and are_neighbors(sites, hub, b)
+      else => panic("not a clash: {line}")
+    }
+
+    clashing += [a, b]
+  }
+
+  clashing
 }
 
 fn Site.settings(self) -> Text { "{@x} {@y} {@power} {@channel} {@identity}" }
@@ -104,33 +135,46 @@ fn Model.check_edit(edit self, engineer: Str, name: Str, site: Site, is_pinned: 
     return
   }
 
-  // Each clash that's shown is real, and each cell in a clash is shown.
-  lines = reply.lines().map(line => line.words().list())
-  shown = lines.filter(words => words[0] == "CLASH").map(words => words[2..4].sorted())
-  expect shown.all(pair => pairs.any(((a, b)) => a == pair[0] and b == pair[1]))
-  for (a, b) in pairs {
-    expect shown.any(pair => pair.has(a)) and shown.any(pair => pair.has(b))
-  }
+  lines = reply.lines()
+  clash_lines = lines.filter(line => line.starts_with("CLASH "))
+  clashing = check_clash_lines(sites, clash_lines)
+  expect pairs.all(((a, b)) => clashing.has(a) and clashing.has(b))
 
-  verdict = lines[lines.size - 1]
   fewest = fewest_renumberings(sites, fixed) else {
-    expect verdict[..2] == ["ERR", "frozen"] and @frozen.has(verdict[2])
+    // The cell to blame is frozen, and clashes with another that can't give way.
+    stuck = pairs.filter(((a, b)) => fixed.has(a) and fixed.has(b)).flat_map(((a, b)) => [a, b])
+    refusals = stuck.filter(cell => @frozen.has(cell)).map(cell => "ERR frozen {cell}")
+    expect refusals.any(refusal => reply == "{clash_lines.join("\n")}\n{refusal}")
     return
   }
 
+  // The edited cell gives way first.
+  losers = lines.filter(line => line.starts_with("RENUMBER ")).map(line => line.words().list()[1])
+  expect losers.size == fewest and losers.all(loser => not fixed.has(loser))
+  expect losers.has(name) == (clashing.has(name) and not fixed.has(name))
+
   @revision += 1
-  expect verdict == ["HELD", "{@revision}"]
-  renumberings = lines.filter(words => words[0] == "RENUMBER")
-  expect renumberings.size == fewest
-  var offer = Offer { author: engineer, expected: [(name, @sites.get(name))], changed: Map() }
-  offer.changed[name] = site
-  for words in renumberings {
-    expect not fixed.has(words[1])
-    sites[words[1]].identity = numbers(words[2..])[0]
-    offer.expected.push((words[1], @sites.get(words[1])))
-    offer.changed[words[1]] = sites[words[1]]
+  var offer = Offer {
+    author: engineer,
+    name,
+    lines: ["PROPOSAL {@revision} {engineer} {name} {site.settings()}"],
+    clashing,
+    expected: [(name, @sites.get(name))],
+    changed: Map(),
   }
 
+  offer.changed[name] = site
+  for line in clash_lines { offer.lines.push(line) }
+
+  for loser in losers {
+    identity = lowest_unused(sites, site.channel)
+    sites[loser].identity = identity
+    offer.lines.push("RENUMBER {loser} {identity}")
+    offer.expected.push((loser, @sites.get(loser)))
+    offer.changed[loser] = sites[loser]
+  }
+
+  expect reply == "{offer.lines.join("\n")}\nHELD {@revision}"
   expect clashing_pairs(sites).is_empty()
   @offers[@revision] = offer
   own = @offers.keys().filter(id => @offers[id].author == engineer).sorted()
@@ -153,7 +197,8 @@ fn Model.check_accept(edit self, id: Int, reply: Str) {
   if not obstacles.is_empty() {
     expect obstacles.has(reply)  // README.md doesn't say which comes first.
   } else if not clashing_pairs(sites).is_empty() {
-    expect reply.ends_with("\nERR clash")
+    shown = reply.strip_suffix("\nERR clash") else panic("not refused for a clash: {reply}")
+    expect not check_clash_lines(sites, shown.lines()).is_empty()
   } else {
     @check_saved(reply)
     @sites = sites
@@ -211,8 +256,14 @@ fn Model.try_random_request(edit self, edit state: State, edit rng: random.Rng, 
       return check_refused(ask(edit state, verb, engineer), "missing {name}")
     }
 
-    added = Site { x, y, power: lowest_power, channel: 1, identity }
-    reply = ask(edit state, "ADD {name} {added.settings()}", engineer)
+    var added = Site { x, y, power: lowest_power, channel: 1, identity }
+    var request = "ADD {name} {added.settings()}"
+    if rng.below(4) == 0 {
+      added.identity = lowest_unused(@sites, 1)
+      request = "ADD {name} {x} {y} {lowest_power} 1"
+    }
+
+    reply = ask(edit state, request, engineer)
     return @check_edit(engineer, name, added, true, reply)
   }
 
@@ -254,35 +305,71 @@ fn Model.try_random_request(edit self, edit state: State, edit rng: random.Rng, 
 
 // ## Mirrors
 
-// Returns the line of each cell that a mirror of the area should have.
-fn Model.view(self, area: Area) -> Map<Text, Text> {
-  inside = @sites.keys().filter(name => {
-    area.west <= @sites[name].x <= area.east and area.south <= @sites[name].y <= area.north
-  })
+// What a client has of each cell, and of each proposal by its id, as the lines that it was sent.
+data View { cells: Map<Text, Text> = Map(), proposals: Map<Text, List<Text>> = Map() }
 
+fn Site.is_in(self, area: Area) -> Bool {
+  area.west <= @x <= area.east and area.south <= @y <= area.north
+}
+
+fn Model.view(self, area: Area) -> View {
+  inside = @sites.keys().filter(name => @sites[name].is_in(area))
   names = @sites.keys().filter(name => {
     inside.any(other => other == name or are_within_two_hops(@sites, other, name))
   })
 
-  Map.of(names, name => (name, @cell_line(name)))
+  ids = @offers.keys().filter(id => {
+    offer = @offers[id]
+    offer.changed[offer.name].is_in(area)
+      or names.has(offer.name)
+      or offer.clashing.any(name => names.has(name))
+  })
+
+  View {
+    cells: Map.of(names, name => (name, @cell_line(name))),
+    proposals: Map.of(ids, id => ("{id}", @offers[id].lines)),
+  }
 }
 
-type Viewer { area: Area, mirror: Mirror, cells: Map<Text, Text> = Map() }
+// Applies the lines between STEP and END, each of which has to be news.
+fn View.apply(edit self, lines: [Str]) {
+  var latest = ""
+  for line in lines {
+    match line.words().list() {
+      ["CELL", name, ..] => {
+        expect @cells.get(name) != line
+        @cells[name] = line
+      }
+      ["PROPOSAL", id, ..] => {
+        expect not @proposals.has(id)
+        @proposals[id] = [line]
+        latest = id
+      }
+      ["CLASH" | "RENUMBER", ..] => @proposals[latest].push(line)
+      ["GONE", "CELL", name] => expect @cells.swap_remove(name) is not none
+      ["GONE", "PROPOSAL", id] => expect @proposals.swap_remove(id) is not none
+      else => panic("not part of a step: {line}")
+    }
+  }
+}
+
+type Viewer { area: Area, mirror: Mirror, view: View = View {}, is_new: Bool = true }
 
 fn Viewer.new(area: Area) -> Viewer { Viewer { area, mirror: Mirror(area) } }
 
 fn Viewer.check_step(edit self, state: State, model: Model) {
-  if @mirror.catch_up(state) is some(step) {
-    for line in replies.step(step).lines() {
-      match line.words().list() {
-        ["CELL", name, ..] => @cells[name] = line
-        ["GONE", "CELL", name] => expect @cells.swap_remove(name) is not none
-        else => {}
-      }
-    }
+  expected = model.view(@area)
+  next = @mirror.catch_up(state)
+  expect (next is not none) == (@is_new or @view != expected)
+  if next is some(step) {
+    text = replies.step(step)
+    lines = text.lines()
+    expect lines.first() == "STEP {model.revision}" and lines.last() == "END"
+    @view.apply(lines[1..lines.size - 1])
   }
 
-  expect @cells == model.view(@area)
+  expect @view == expected
+  @is_new = false
 }
 
 test "replies and mirrors agree with the model" (seed: u32) {

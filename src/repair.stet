@@ -19,8 +19,13 @@ pub fn find(network: Network, update: Update, found: [Clash], is_pinned: Bool) -
   // disturbs other engineers less.
   rivals = found.filter(clash => clash.first == name).map(clash => clash.second)
   if not rivals.is_empty() and not is_pinned and not network.freezes.has(name) {
-    if renumber_from(network, channel, neighbors, [name]) is :renumbered(renumberings) {
-      return renumberings
+    match renumber_from(network, channel, neighbors, [name]) {
+      :renumbered(renumberings) => return renumberings
+
+      // Two frozen neighbors share an identity. Trying the rivals can't help, and might blame one
+      // whose freeze isn't in the way.
+      :blocked(:frozen(twin)) => fail Obstacle.frozen(twin)
+      :blocked(:exhausted(_)) => {}
     }
   }
 

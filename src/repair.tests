@@ -39,6 +39,19 @@ test "of the neighbors that share an identity, a frozen one keeps it, or else th
   expect repair_of_move(star + ["FREEZE b3 t", "FREEZE a t"], "hub", 150, 0) == "frozen b3"
 }
 
+test "a frozen rival isn't blamed when the moved cell could give way to it" {
+  setup: List<Text> = [
+    "ADD a 0 0 0 1 7",
+    "ADD b 300 0 0 1 7",
+    "ADD rival 150 190 0 1 0",
+    "ADD hub 5000 0 0 1 0",
+    "FREEZE a t",
+    "FREEZE rival t",
+  ]
+  expect repair_of_move(setup + ["FREEZE b t"], "hub", 150, 0) == "frozen b"
+  expect repair_of_move(setup, "hub", 150, 0) == "b 7>1 hub 0>2"
+}
+
 test "a new identity is the least used on the channel" {
   others: List<Text> = ["ADD far 9000 0 0 1 0", "ADD other 0 0 0 2 1"]
   expect repair_of_move(pair + others, "b", 100, 0) == "b 7>1"
