@@ -37,9 +37,16 @@ pub fn Proposals.new() -> Proposals { Proposals {} }
 // If the author has too many open, this closes their oldest. Refusing the new one would hide its
 // clashes from them.
 pub fn Proposals.add(edit self, id: ProposalId, proposal: Proposal) {
+  claim (old self).open.row(id) is none and @open.row(id) == proposal
+  claim every other: ProposalId {
+    if other != id {
+      @open.row(other) == (old self).open.row(other) or @open.row(other) is none
+    }
+  }
+
   earlier = @open.all_with_key(it => it.author, proposal.author).keys()
-  if earlier.size >= max_open_per_engineer { @open.remove(earlier[0]) }
   @open.insert(id, proposal)
+  if earlier.size >= max_open_per_engineer { @open.remove(earlier[0]) }
 }
 
 pub fn Proposals.close(edit self, id: ProposalId) -> Proposal {

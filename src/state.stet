@@ -27,6 +27,22 @@ pub State is saved_state.Stored {
     kept = tx.keeps_rule("a frozen cell is never renumbered or removed", frozen_cells_are_kept)
     proved require kept
 
+    // A mirror only looks for changes when the revision differs from its own.
+    counted =
+      tx.keeps_rule("each change adds one to the revision", after.revision - 1 == before.revision)
+    proved require counted
+
+    // So an id is never used twice, and ACCEPT gets the proposal that an engineer read under it.
+    proposals_are_fixed = after.proposals.open.all_changes(
+      before.proposals.open,
+      (id, was, now) => now is none or (was is none and id == after.revision),
+    )
+    fixed = tx.keeps_rule(
+      "a proposal gets its revision as its id, and never changes",
+      proposals_are_fixed,
+    )
+    proved require fixed
+
     // This one is only proved. Testing it here would repeat the work of `Network.apply`.
     if not tx.skips_proof {
       proved require if before.network.is_clash_free() { after.network.is_clash_free() }
