@@ -7,6 +7,9 @@ pub data Area { west: Coordinate, south: Coordinate, east: Coordinate, north: Co
   where west <= east and south <= north
 
 pub fn Area.contains(self, signal: Signal) -> Bool {
+  // The claims about mirrors rest on this function too, so it has one of its own.
+  claim result != (signal.x < @west or signal.x > @east or signal.y < @south or signal.y > @north)
+
   @west <= signal.x <= @east and @south <= signal.y <= @north
 }
 

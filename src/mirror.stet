@@ -25,21 +25,35 @@ pub type Mirror {
   proposals: Set<ProposalId> = Set(),
 }
 
-pub fn Mirror.new(area: Area) -> Mirror { Mirror { area } }
+pub fn Mirror.new(area: Area) -> Mirror {
+  claim result.area == area and result.revision is none
+  claim result.cells.is_empty() and result.proposals.is_empty()
+
+  Mirror { area }
+}
 
 pub fn Mirror.is_behind(self, state: State) -> Bool { @revision != state.revision }
 
 // Returns none if nothing that it shows has changed. There's always a first step, so that a client
 // knows when its mirror is complete.
 pub fn Mirror.catch_up(edit self, state: State) -> Step? {
-  claim if (old self).is_behind(state) { shows(@area, @cells, state.network) }
-  claim if result is some(step) {
-    lead_to(step.events, old @cells, @cells)
+  // Each saved change raises the revision (`State.rules`), so a mirror that already has this one
+  // has already been shown this State.
+  claim if old @revision == state.revision {
+    identical(self, old self)
   } else {
-    @cells == old @cells
+    shows(@area, @cells, state.network) and @shows_proposals(state)
   }
 
-  claim not @is_behind(state) and @area == old @area
+  claim if result is some(step) {
+    step.revision == state.revision
+      and lead_to(step.events, old @cells, @cells)
+      and lead_to_proposals(step.events, old @proposals, @proposals, state)
+  } else {
+    old @revision is not none and @cells == old @cells and @proposals == old @proposals
+  }
+
+  claim @revision == state.revision and @area == old @area
 
   if not @is_behind(state) { return none }
   is_first = @revision is none
@@ -82,6 +96,42 @@ spec fn lead_to(events: [Event], was: Map<Name, Mirrored>, now: Map<Name, Mirror
   are_true and has_each_change and has_each_removal
 }
 
+// The proposals are just the open ones that concern the area.
+spec fn Mirror.shows_proposals(self, state: State) -> Bool {
+  every id: ProposalId {
+    @proposals.has(id) == (state.proposals.open.row(id) is some(it) and concerns(it, @area, @cells))
+  }
+}
+
+spec fn concerns(proposal: Proposal, area: Area, cells: Map<Name, Mirrored>) -> Bool {
+  area.contains(proposal.request.after.signal)
+    or cells.has(proposal.request.name)
+    or any clash in proposal.clashes { cells.has(clash.first) or cells.has(clash.second) }
+}
+
+// The same as `lead_to`, for proposals. One that a client has can't change (`State.rules`).
+spec fn lead_to_proposals(
+  events: [Event],
+  was: Set<ProposalId>,
+  now: Set<ProposalId>,
+  state: State,
+) -> Bool {
+  are_true = every event in events {
+    match event {
+      :proposal(id, proposal) => now.has(id) and state.proposals.open.row(id) == proposal
+      :proposal_gone(id) => not now.has(id)
+      :cell(_, _) | :cell_gone(_) => true
+    }
+  }
+
+  has_each_new = every id in now {
+    was.has(id) or (state.proposals.open.row(id) is some(it) and events.has(:proposal(id, it)))
+  }
+
+  has_each_removal = every id in was { now.has(id) or events.has(:proposal_gone(id)) }
+  are_true and has_each_new and has_each_removal
+}
+
 fn cells_for(area: Area, network: Network) -> Map<Name, Mirrored> {
   claim shows(area, result, network)
 
@@ -103,6 +153,7 @@ fn cells_for(area: Area, network: Network) -> Map<Name, Mirrored> {
 
 fn differences(was: Map<Name, Mirrored>, now: Map<Name, Mirrored>) -> List<Event> {
   claim lead_to(result, was, now)
+  claim every event in result { event is :cell(_, _) | :cell_gone(_) }
 
   var events = List<Event>()
   for name, mirrored in now {
@@ -123,6 +174,7 @@ fn differences(was: Map<Name, Mirrored>, now: Map<Name, Mirrored>) -> List<Event
 }
 
 fn Mirror.update_proposals(edit self, state: State) -> List<Event> {
+  claim @shows_proposals(state) and lead_to_proposals(result, old @proposals, @proposals, state)
   claim every event in result { event is :proposal(_, _) | :proposal_gone(_) }
   claim identical(self, Mirror { ..old self, proposals: @proposals })
 
@@ -135,6 +187,10 @@ fn Mirror.update_proposals(edit self, state: State) -> List<Event> {
   }
 
   for id in @proposals {
+    invariant every done in @proposals {
+      _rest.has(done) or proposals.has(done) or events.has(:proposal_gone(done))
+    }
+
     if not proposals.has(id) { events.push(:proposal_gone(id)) }
   }
 
@@ -144,6 +200,8 @@ fn Mirror.update_proposals(edit self, state: State) -> List<Event> {
 
 // A repair only renumbers cells that are in its clashes, so those are covered too.
 fn Mirror.is_concerned_by(self, proposal: Proposal) -> Bool {
+  claim result == concerns(proposal, @area, @cells)
+
   @area.contains(proposal.request.after.signal)
     or @cells.has(proposal.request.name)
     or proposal.clashes.any(clash => @cells.has(clash.first) or @cells.has(clash.second))
