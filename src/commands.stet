@@ -3,6 +3,7 @@
 import ./cells { Cell, Name, Signal, Update }
 import ./coverage
 import ./network { Freeze, Network }
+import ./promises
 import ./proposals { Proposal }
 import ./refusal { Refusal }
 import ./repair
@@ -23,8 +24,42 @@ pub fn run(edit state: State, engineer: Name, command: Command) -> Text {
   claim if succeeds and command is :accept(id) {
     (old state).proposals.open.row(id) is some(proposal)
       and state.network.follows((old state).network, [proposal.request] + proposal.renumberings)
-      and state.proposals.open.row(id) is none
+      and promises.only_closes(old state, state, id)
   }
+
+  // An edit is made as it was asked and gets OK, or else is held, and gets the proposal as it's
+  // saved.
+  claim if succeeds and command is :change(name, change) {
+    (promises.is_applied(old state, state, name, change) and result == "OK {state.revision}\n")
+      or (promises.is_held(old state, state, engineer, name, change)
+        and state.proposals.open.row(state.revision) is some(proposal)
+        and result == replies.proposal(state.revision, proposal) + replies.held(state.revision))
+  }
+
+  // Each of the rest succeeds just when it should, and does only its own job.
+  claim if command is :remove(name) {
+    succeeds == promises.can_remove_or_freeze(old state, name)
+      and (fails or promises.only_removes(old state, state, name))
+  }
+
+  claim if command is :freeze(name, test_name) {
+    succeeds == promises.can_remove_or_freeze(old state, name)
+      and (fails
+        or promises.only_sets_freeze(old state, state, name, Freeze { engineer, test_name }))
+  }
+
+  claim if command is :thaw(name) {
+    succeeds == promises.can_thaw(old state, engineer, name)
+      and (fails or promises.only_sets_freeze(old state, state, name, none))
+  }
+
+  claim if command is :reject(id) {
+    succeeds == ((old state).proposals.open.row(id) is not none)
+      and (fails or promises.only_closes(old state, state, id))
+      and identical(state.network, (old state).network)
+  }
+
+  claim if succeeds and command is not :change(_, _) { result == "OK {state.revision}\n" }
 
   state.revision += 1
   match command {
@@ -59,6 +94,12 @@ fn change_cell(edit state: State, engineer: Name, name: Name, change: Change) ->
 }
 
 fn update_for(network: Network, name: Name, change: Change) -> Update {
+  claim if succeeds {
+    result.name == name
+      and result.before == network.cells.row(name)
+      and promises.is_asked_for(change, result.before, result.after)
+  }
+
   before = network.cells.get(name)
   after = match change {
     :add(signal, wanted) => {

@@ -40,7 +40,8 @@ pub fn Proposals.add(edit self, id: ProposalId, proposal: Proposal) {
   claim (old self).open.row(id) is none and @open.row(id) == proposal
   claim every other: ProposalId {
     if other != id {
-      @open.row(other) == (old self).open.row(other) or @open.row(other) is none
+      @open.row(other) == (old self).open.row(other)
+        or (@open.row(other) is none and (old self).open.row(other)?.author == proposal.author)
     }
   }
 

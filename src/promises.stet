@@ -1,0 +1,87 @@
+// What each command promises an engineer, in the terms of README.md. These functions only appear in
+// claims, and share no code with the commands that they describe.
+import ./cells { Cell, Name, Signal }
+import ./network { Freeze }
+import ./proposals { Proposal, ProposalId }
+import ./requests { Change }
+import ./state { State }
+
+// ## Edits
+
+// The cell has the setting that the edit gives it, and the rest are as they were.
+pub spec fn is_asked_for(change: Change, was: Cell?, now: Cell) -> Bool {
+  match change {
+    :add(signal, wanted) =>
+      was is none and now.signal == signal and (wanted is none or wanted == now.identity)
+    :move(x, y) => was is some(it) and now == Cell { ..it, signal: Signal { ..it.signal, x, y } }
+    :set_power(power) => was is some(it)
+      and now == Cell { ..it, signal: Signal { ..it.signal, power } }
+    :set_channel(channel) => was is some(it)
+      and now == Cell { ..it, signal: Signal { ..it.signal, channel } }
+    :set_identity(identity) => was is some(it) and now == Cell { ..it, identity }
+  }
+}
+
+pub spec fn is_applied(was: State, now: State, name: Name, change: Change) -> Bool {
+  now.network.cells.row(name) is some(cell)
+    and is_asked_for(change, was.network.cells.row(name), cell)
+    and keeps_other_cells(was, now, name)
+    and identical(now.network.freezes, was.network.freezes)
+    and identical(now.proposals, was.proposals)
+}
+
+spec fn keeps_other_cells(was: State, now: State, name: Name) -> Bool {
+  every other: Name {
+    if other != name { now.network.cells.row(other) == was.network.cells.row(other) }
+  }
+}
+
+// The edit is saved as a proposal under the new revision, and the network is as it was. If another
+// proposal was closed to make room, it's the same engineer's.
+pub spec fn is_held(was: State, now: State, engineer: Name, name: Name, change: Change) -> Bool {
+  others_are_kept = every id: ProposalId {
+    if was.proposals.open.row(id) is some(other) and other.author != engineer {
+      now.proposals.open.row(id) == other
+    }
+  }
+
+  now.proposals.open.row(now.revision) is some(proposal)
+    and proposal.author == engineer
+    and proposal.request.name == name
+    and proposal.request.before == was.network.cells.row(name)
+    and is_asked_for(change, was.network.cells.row(name), proposal.request.after)
+    and identical(now.network, was.network)
+    and others_are_kept
+}
+
+// ## The other commands
+
+pub spec fn can_remove_or_freeze(state: State, name: Name) -> Bool {
+  state.network.cells.row(name) is not none and state.network.freezes.row(name) is none
+}
+
+pub spec fn can_thaw(state: State, engineer: Name, name: Name) -> Bool {
+  state.network.cells.row(name) is not none
+    and state.network.freezes.row(name)?.engineer == engineer
+}
+
+pub spec fn only_removes(was: State, now: State, name: Name) -> Bool {
+  now.network.cells.row(name) is none
+    and keeps_other_cells(was, now, name)
+    and identical(now.network.freezes, was.network.freezes)
+    and identical(now.proposals, was.proposals)
+}
+
+pub spec fn only_sets_freeze(was: State, now: State, name: Name, freeze: Freeze?) -> Bool {
+  now.network.freezes.row(name) == freeze
+    and now.network.freezes.differs_only_at(was.network.freezes, name)
+    and identical(now.network.cells, was.network.cells)
+    and identical(now.proposals, was.proposals)
+}
+
+// Of the proposals and the freezes, all that changes is that this proposal is closed.
+pub spec fn only_closes(was: State, now: State, id: ProposalId) -> Bool {
+  now.proposals.open.row(id) is none
+    and now.proposals.open.differs_only_at(was.proposals.open, id)
+    and identical(now.network.freezes, was.network.freezes)
+}
