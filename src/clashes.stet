@@ -13,6 +13,17 @@ pub spec fn confuses(hub: Cell, a: Cell, b: Cell) -> Bool {
     and disks_overlap(hub.signal, b.signal)
 }
 
+// Whether a clash is real, given the cells that it names. With no `via`, the first is the hub.
+pub spec fn Clash.is_true_of(self, hub: Cell, first: Cell, second: Cell) -> Bool {
+  @first != @second and first.identity == @identity and confuses(hub, first, second)
+}
+
+pub spec fn Clash.is_among(self, all: [NamedCell]) -> Bool {
+  any (via, hub) in all, (a, first) in all, (b, second) in all {
+    via == (@via else @first) and a == @first and b == @second and @is_true_of(hub, first, second)
+  }
+}
+
 // Whether a cell has no clash with any of the others, and causes none between two of them.
 pub spec fn fits_among(all: [NamedCell], name: Name, cell: Cell) -> Bool {
   every (a, first) in all {
@@ -34,7 +45,11 @@ pub spec fn has_distinct_names(all: [NamedCell]) -> Bool {
 // `all` may include the cell itself.
 pub fn around(all: [NamedCell], name: Name, cell: Cell) -> List<Clash> {
   claim if has_distinct_names(all) { result.is_empty() == fits_among(all, name, cell) }
+  claim if has_distinct_names(all) and all.has((name, cell)) {
+    every clash in result { clash.is_among(all) }
+  }
 
+  proof coverage.overlap_is_mutual()
   neighbors = coverage.neighbors(all, name, cell)
   with_others(all, name, cell, neighbors) + between_neighbors(name, neighbors)
 }
@@ -45,6 +60,20 @@ fn with_others(all: [NamedCell], name: Name, cell: Cell, neighbors: [NamedCell])
     if other != name and its.identity == cell.identity {
       not disks_overlap(cell.signal, its.signal)
         and every (_, hub) in neighbors { not disks_overlap(hub.signal, its.signal) }
+    }
+  }
+
+  claim every clash in result {
+    clash.first == name and clash.identity == cell.identity and any (other, its) in all {
+      is_near = if clash.via is some(via) {
+        any (neighbor, hub) in neighbors {
+          neighbor == via and disks_overlap(hub.signal, its.signal)
+        }
+      } else {
+        disks_overlap(cell.signal, its.signal)
+      }
+
+      clash.second == other and other != name and its.identity == cell.identity and is_near
     }
   }
 
@@ -67,6 +96,15 @@ fn with_others(all: [NamedCell], name: Name, cell: Cell, neighbors: [NamedCell])
 fn between_neighbors(name: Name, neighbors: [NamedCell]) -> List<Clash> {
   claim result.is_empty() == every j in 0..neighbors.size, i in 0..j {
     neighbors[i].1.identity != neighbors[j].1.identity
+  }
+
+  claim every clash in result {
+    clash.via == name and any j in 0..neighbors.size, i in 0..j {
+      clash.first == neighbors[i].0
+        and clash.second == neighbors[j].0
+        and neighbors[i].1.identity == clash.identity
+        and neighbors[j].1.identity == clash.identity
+    }
   }
 
   var found = List<Clash>()

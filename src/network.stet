@@ -1,7 +1,7 @@
 // The cells of the test network, and which of them are frozen. Only this module can change them.
 import server/store
 import ./cells { Cell, Name, NamedCell, Update }
-import ./clashes
+import ./clashes { Clash }
 import ./coverage
 import ./refusal { Refusal }
 
@@ -32,6 +32,16 @@ pub spec fn Network.has_clash(self, hub: Name, a: Name, b: Name) -> Bool {
     and clashes.confuses(middle, first, second)
 }
 
+// There's at least one of these clashes, and the network has them all.
+pub spec fn Network.has_all(self, found: [Clash]) -> Bool {
+  not found.is_empty() and every clash in found {
+    @cells.row(clash.via else clash.first) is some(hub)
+      and @cells.row(clash.first) is some(first)
+      and @cells.row(clash.second) is some(second)
+      and clash.is_true_of(hub, first, second)
+  }
+}
+
 spec fn Network.is_clear_around(self, name: Name) -> Bool {
   every a: Name, b: Name {
     not @has_clash(name, a, b) and not @has_clash(a, name, b) and not @has_clash(a, b, name)
@@ -49,6 +59,7 @@ pub fn Network.list(self) -> List<NamedCell> { @cells.all().to_list() }
 pub fn Network.apply(edit self, updates: [Update]) {
   claim if succeeds and (old self).is_clash_free() { @is_clash_free() }
   claim if fails :clash(_) { not @is_clash_free() }
+  claim if fails :clash(found) { @follows(old self, updates) and @has_all(found) }
   claim if succeeds { @follows(old self, updates) }
   claim if succeeds { @keeps_frozen_identities(old self) }
   claim identical(@freezes, old @freezes)

@@ -1,7 +1,8 @@
 // What each command promises an engineer, in the terms of README.md. These functions only appear in
 // claims, and share no code with the commands that they describe.
 import ./cells { Cell, Name, Signal }
-import ./network { Freeze }
+import ./clashes { Clash }
+import ./network { Freeze, Network }
 import ./proposals { Proposal, ProposalId }
 import ./requests { Change }
 import ./state { State }
@@ -36,8 +37,9 @@ spec fn keeps_other_cells(was: State, now: State, name: Name) -> Bool {
   }
 }
 
-// The edit is saved as a proposal under the new revision, and the network is as it was. If another
-// proposal was closed to make room, it's the same engineer's.
+// The edit is saved as a proposal under the new revision, with clashes that it really would leave,
+// and the network is as it was. If another proposal was closed to make room, it's the same
+// engineer's.
 pub spec fn is_held(was: State, now: State, engineer: Name, name: Name, change: Change) -> Bool {
   others_are_kept = every id: ProposalId {
     if was.proposals.open.row(id) is some(other) and other.author != engineer {
@@ -50,8 +52,26 @@ pub spec fn is_held(was: State, now: State, engineer: Name, name: Name, change: 
     and proposal.request.name == name
     and proposal.request.before == was.network.cells.row(name)
     and is_asked_for(change, was.network.cells.row(name), proposal.request.after)
+    and would_leave(was.network, name, proposal.request.after, proposal.clashes)
     and identical(now.network, was.network)
     and others_are_kept
+}
+
+// ## Clashes
+
+// What would be under the name `other`, if `cell` were put under `name`.
+spec fn cell_after(network: Network, name: Name, cell: Cell, other: Name) -> Cell? {
+  if other == name { cell } else { network.cells.row(other) }
+}
+
+// There's at least one of these clashes, and putting `cell` under `name` would leave them all.
+pub spec fn would_leave(network: Network, name: Name, cell: Cell, found: [Clash]) -> Bool {
+  not found.is_empty() and every clash in found {
+    cell_after(network, name, cell, clash.via else clash.first) is some(hub)
+      and cell_after(network, name, cell, clash.first) is some(first)
+      and cell_after(network, name, cell, clash.second) is some(second)
+      and clash.is_true_of(hub, first, second)
+  }
 }
 
 // ## The other commands
