@@ -27,6 +27,18 @@ pub fn run(edit state: State, engineer: Name, command: Command) -> Text {
       and promises.only_closes(old state, state, id)
   }
 
+  // If they are, and no freeze or limit is in its way, it's only refused for clashes that it
+  // leaves.
+  claim if command is :accept(id) and (old state).proposals.open.row(id) is some(proposal) {
+    updates = [proposal.request] + proposal.renumberings
+    if (old state).network.is_ready_for(updates) and (old state).network.has_room_for(updates) {
+      succeeds
+        or (fails :clash(found)
+          and state.network.follows((old state).network, updates)
+          and state.network.has_all(found))
+    }
+  }
+
   // An edit is made as it was asked and gets OK, or else is held, and gets the proposal as it's
   // saved.
   claim if succeeds and command is :change(name, change) {
@@ -34,6 +46,17 @@ pub fn run(edit state: State, engineer: Name, command: Command) -> Text {
       or (promises.is_held(old state, state, engineer, name, change)
         and state.proposals.open.row(state.revision) is some(proposal)
         and result == replies.proposal(state.revision, proposal) + replies.held(state.revision))
+  }
+
+  // An edit is made if nothing is in its way. For an ADD with no identity, any that fits will do.
+  claim every cell: Cell {
+    if command is :change(name, change)
+        and promises.is_asked_for(change, (old state).network.cells.row(name), cell)
+        and promises.is_allowed((old state).network, name, cell) {
+      succeeds
+        and promises.is_applied(old state, state, name, change)
+        and result == "OK {state.revision}\n"
+    }
   }
 
   // Each of the rest succeeds just when it should, and does only its own job.
@@ -79,6 +102,7 @@ fn change_cell(edit state: State, engineer: Name, name: Name, change: Change) ->
   request = update_for(state.network, name, change)
   var changed = copy state.network
   changed.apply([request]) catch :clash(found) {
+    proof promises.one_clash_is_enough(state.network, name, request.after, found)
     is_pinned = change is :add(_, _) | :set_identity(_)
     renumberings = repair.find(state.network, request, found, is_pinned) catch obstacle {
       fail Refusal.unrepairable(found, obstacle)
@@ -100,10 +124,18 @@ fn update_for(network: Network, name: Name, change: Change) -> Update {
       and promises.is_asked_for(change, result.before, result.after)
   }
 
+  claim every cell: Cell {
+    if promises.is_asked_for(change, network.cells.row(name), cell)
+        and promises.is_allowed(network, name, cell) {
+      succeeds and promises.is_allowed(network, name, result.after)
+    }
+  }
+
   before = network.cells.get(name)
   after = match change {
     :add(signal, wanted) => {
       if before is not none { fail Refusal.exists(name) }
+      proof any_free_identity_fits(network, name)
       identity = wanted else repair.free_identity(network, signal) else fail Refusal.exhausted(name)
       Cell { signal, identity }
     }
@@ -114,6 +146,26 @@ fn update_for(network: Network, name: Name, change: Change) -> Update {
   }
 
   Update { name, before, after }
+}
+
+// If a new cell can be added at all, it can be with just the identities that aren't taken.
+proof fn any_free_identity_fits(network: Network, name: Name) {
+  require network.cells.row(name) is none
+  claim every cell: Cell {
+    if promises.leaves_no_clash(network, name, cell) {
+      not repair.is_taken(network, cell.signal, cell.identity)
+    }
+  }
+
+  claim every cell: Cell, other: Cell {
+    if promises.leaves_no_clash(network, name, cell)
+        and other.signal == cell.signal
+        and not repair.is_taken(network, other.signal, other.identity) {
+      promises.leaves_no_clash(network, name, other)
+    }
+  }
+
+  coverage.overlap_is_mutual()
 }
 
 fn with_signal(cell: Cell, adjust: fn(Signal) -> Signal) -> Cell {

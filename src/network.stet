@@ -63,6 +63,9 @@ pub fn Network.apply(edit self, updates: [Update]) {
   claim if succeeds { @follows(old self, updates) }
   claim if succeeds { @keeps_frozen_identities(old self) }
   claim identical(@freezes, old @freezes)
+  claim if (old self).is_ready_for(updates) and (old self).has_room_for(updates) {
+    succeeds or fails :clash(_)
+  }
 
   @put_all(updates)
   if @cells.size() > max_cells { fail Refusal.full }
@@ -84,8 +87,14 @@ fn Network.put_all(edit self, updates: [Update]) {
   claim if succeeds { @keeps_frozen_identities(old self) }
   claim identical(@freezes, old @freezes)
   claim never fails :clash(_)
+  claim if (old self).is_ready_for(updates) { succeeds }
+  claim @cells.size() <= (old @cells).size() + updates.count(update => update.before is none)
 
-  for update in updates {
+  for at, update in updates {
+    invariant @follows(old self, updates[..at])
+    invariant @cells.size()
+      <= (old @cells).size() + updates[..at].count(update => update.before is none)
+
     if @cells.get(update.name) != update.before { fail Refusal.stale(update.name) }
     if update.before?.identity != update.after.identity { @check_not_frozen(update.name) }
     @cells.put(update.name, update.after)
@@ -105,6 +114,23 @@ pub spec fn Network.follows(self, was: Network, updates: [Update]) -> Bool {
     (not is_first or was.cells.row(update.name) == update.before)
       and (not is_last or @cells.row(update.name) == update.after)
   }
+}
+
+// No update renumbers a frozen cell, and each finds its cell as it expects.
+pub spec fn Network.is_ready_for(self, updates: [Update]) -> Bool {
+  every i, update in updates {
+    is_first = every j in 0..i { updates[j].name != update.name }
+    (@freezes.row(update.name) is none or update.before?.identity == update.after.identity)
+      and (not is_first or @cells.row(update.name) == update.before)
+      and every j in 0..i {
+        updates[j].name != update.name or updates[j].after == update.before
+      }
+  }
+}
+
+// The limit is README.md's, so that a slip in `max_cells` can't lower it.
+pub spec fn Network.has_room_for(self, updates: [Update]) -> Bool {
+  @cells.size() + updates.count(update => update.before is none) <= 10_000
 }
 
 pub spec fn Network.keeps_frozen_identities(self, was: Network) -> Bool {

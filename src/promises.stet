@@ -1,7 +1,7 @@
 // What each command promises an engineer, in the terms of README.md. These functions only appear in
 // claims, and share no code with the commands that they describe.
-import ./cells { Cell, Name, Signal }
-import ./clashes { Clash }
+import ./cells { Cell, Name, Signal, Update }
+import ./clashes { Clash, confuses }
 import ./network { Freeze, Network }
 import ./proposals { Proposal, ProposalId }
 import ./requests { Change }
@@ -21,6 +21,14 @@ pub spec fn is_asked_for(change: Change, was: Cell?, now: Cell) -> Bool {
       and now == Cell { ..it, signal: Signal { ..it.signal, channel } }
     :set_identity(identity) => was is some(it) and now == Cell { ..it, identity }
   }
+}
+
+// Nothing stands in the way of putting `cell` under `name`.
+pub spec fn is_allowed(network: Network, name: Name, cell: Cell) -> Bool {
+  was = network.cells.row(name)
+  (network.freezes.row(name) is none or was?.identity == cell.identity)
+    and network.cells.size() <= (if was is none { 9_999 } else { 10_000 })
+    and leaves_no_clash(network, name, cell)
 }
 
 pub spec fn is_applied(was: State, now: State, name: Name, change: Change) -> Bool {
@@ -64,6 +72,17 @@ spec fn cell_after(network: Network, name: Name, cell: Cell, other: Name) -> Cel
   if other == name { cell } else { network.cells.row(other) }
 }
 
+pub spec fn leaves_no_clash(network: Network, name: Name, cell: Cell) -> Bool {
+  every via: Name, a: Name, b: Name {
+    if a != b
+        and cell_after(network, name, cell, via) is some(hub)
+        and cell_after(network, name, cell, a) is some(first)
+        and cell_after(network, name, cell, b) is some(second) {
+      not confuses(hub, first, second)
+    }
+  }
+}
+
 // There's at least one of these clashes, and putting `cell` under `name` would leave them all.
 pub spec fn would_leave(network: Network, name: Name, cell: Cell, found: [Clash]) -> Bool {
   not found.is_empty() and every clash in found {
@@ -72,6 +91,13 @@ pub spec fn would_leave(network: Network, name: Name, cell: Cell, found: [Clash]
       and cell_after(network, name, cell, clash.second) is some(second)
       and clash.is_true_of(hub, first, second)
   }
+}
+
+pub proof fn one_clash_is_enough(network: Network, name: Name, cell: Cell, found: [Clash]) {
+  require would_leave(network, name, cell, found)
+  claim not leaves_no_clash(network, name, cell)
+
+  prove found[0].first != found[0].second
 }
 
 // ## The other commands

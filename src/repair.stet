@@ -2,7 +2,7 @@
 // right, because `Network.apply` checks its answer.
 import ./cells { Cell, Identity, Name, NamedCell, Signal, Update, identity_count }
 import ./clashes { Clash }
-import ./coverage { overlap }
+import ./coverage { disks_overlap, overlap }
 import ./network { Network }
 import ./refusal { Obstacle }
 
@@ -37,16 +37,37 @@ pub fn find(network: Network, update: Update, found: [Clash], is_pinned: Bool) -
 
 // Returns an identity for a new cell, which no cell within two hops of it has.
 pub fn free_identity(network: Network, signal: Signal) -> Identity? {
+  claim if result is some(identity) {
+    not is_taken(network, signal, identity)
+  } else {
+    every identity: Identity { is_taken(network, signal, identity) }
+  }
+
   channel = network.cells.all().values().filter(cell => cell.signal.channel == signal.channel)
   hubs = channel.filter(hub => overlap(signal, hub.signal))
   var taken: Identities = [false; identity_count]
-  for cell in channel {
+  for at, cell in channel {
+    invariant every identity in 0..identity_count {
+      taken[identity] == any done in channel[..at] {
+        done.identity == identity and any hub in hubs { disks_overlap(hub.signal, done.signal) }
+      }
+    }
+
     if not taken[cell.identity] and hubs.any(hub => overlap(hub.signal, cell.signal)) {
       taken[cell.identity] = true
     }
   }
 
   least_used(channel, taken)
+}
+
+// A cell overlaps itself, so a neighbor that has the identity counts as its own hub.
+pub spec fn is_taken(network: Network, signal: Signal, identity: Identity) -> Bool {
+  any (_, hub) in network.cells.entries(), (_, cell) in network.cells.entries() {
+    cell.identity == identity
+      and disks_overlap(signal, hub.signal)
+      and disks_overlap(hub.signal, cell.signal)
+  }
 }
 
 // Returns the cells on this cell's channel, with it in place of any that has its name.
@@ -121,6 +142,12 @@ fn identities_heard(settled: [Cell], hub: Cell) -> Identities {
 // Returns the free identity that the fewest cells have, which is the least likely to clash after
 // the next edit. On a tie, it's the lowest.
 fn least_used(settled: [Cell], taken: Identities) -> Identity? {
+  claim if result is some(identity) {
+    not taken[identity]
+  } else {
+    every identity in 0..identity_count { taken[identity] }
+  }
+
   var counts = [0; identity_count]
   for cell in settled { counts[cell.identity] += 1 }
 
