@@ -27,8 +27,14 @@ pub fn run(edit state: State, engineer: Name, command: Command) -> Text {
       and promises.only_closes(old state, state, id)
   }
 
-  // If they are, and no freeze or limit is in its way, it's only refused for clashes that it
-  // leaves.
+  // That's all that its lines showed. `State.rules` has the proof that this condition always holds.
+  claim if succeeds and command is :accept(id) and (old state).proposals.are_as_shown() {
+    (old state).proposals.open.row(id) is some(proposal)
+      and promises.is_as_read((old state).network, state.network, proposal)
+  }
+
+  // If its cells are as it found them, and no freeze or limit is in its way, it's only refused for
+  // clashes that it leaves.
   claim if command is :accept(id) and (old state).proposals.open.row(id) is some(proposal) {
     updates = [proposal.request] + proposal.renumberings
     if (old state).network.is_ready_for(updates) and (old state).network.has_room_for(updates) {

@@ -3,7 +3,7 @@
 import ./cells { Cell, Name, Signal, Update }
 import ./clashes { Clash, confuses }
 import ./network { Freeze, Network }
-import ./proposals { Proposal, ProposalId }
+import ./proposals { Proposal, ProposalId, only_renumber }
 import ./requests { Change }
 import ./state { State }
 
@@ -61,8 +61,35 @@ pub spec fn is_held(was: State, now: State, engineer: Name, name: Name, change: 
     and proposal.request.before == was.network.cells.row(name)
     and is_asked_for(change, was.network.cells.row(name), proposal.request.after)
     and would_leave(was.network, name, proposal.request.after, proposal.clashes)
+    and is_fair_repair(was.network, proposal, change)
     and identical(now.network, was.network)
     and others_are_kept
+}
+
+// The repair only renumbers, and not a frozen cell or one whose identity the engineer has just
+// given.
+spec fn is_fair_repair(network: Network, proposal: Proposal, change: Change) -> Bool {
+  only_renumber(proposal.renumberings, proposal.request) and every update in proposal.renumberings {
+    network.freezes.row(update.name) is none
+      and not (update.name == proposal.request.name and change is :add(_, _) | :set_identity(_))
+  }
+}
+
+// The network is as a reader of the proposal would expect. It has the cell on the PROPOSAL line,
+// and then each RENUMBER line's cell has that line's identity. Nothing else about any cell has
+// changed.
+pub spec fn is_as_read(was: Network, now: Network, proposal: Proposal) -> Bool {
+  request = proposal.request
+  are_renumbered = every update in proposal.renumberings {
+    cell_after(was, request.name, request.after, update.name) is some(cell)
+      and now.cells.row(update.name) == Cell { ..cell, identity: update.after.identity }
+  }
+
+  are_renumbered and every name: Name {
+    if every update in proposal.renumberings { update.name != name } {
+      now.cells.row(name) == cell_after(was, request.name, request.after, name)
+    }
+  }
 }
 
 // ## Clashes

@@ -19,6 +19,16 @@ pub data Proposal {
 
 pub fn Proposal.updates(self) -> List<Update> { [@request] + @renumberings }
 
+// A RENUMBER line only shows a name and an identity. So a repair mustn't change anything else about
+// a cell, from how the edit leaves it, or name a cell twice.
+pub spec fn only_renumber(renumberings: [Update], request: Update) -> Bool {
+  every i, update in renumberings {
+    update.before?.signal == update.after.signal
+      and (update.name != request.name or update.before == request.after)
+      and every j in 0..i { renumberings[j].name != update.name }
+  }
+}
+
 data ProposalIndexes { author: store.Index<Text> }
 
 ProposalIndexes is store.Indexes<ProposalId, Proposal> {
@@ -33,6 +43,12 @@ pub type Proposals {
 pub Proposals is store.Tables
 
 pub fn Proposals.new() -> Proposals { Proposals {} }
+
+pub spec fn Proposals.are_as_shown(self) -> Bool {
+  every id: ProposalId {
+    if @open.row(id) is some(proposal) { only_renumber(proposal.renumberings, proposal.request) }
+  }
+}
 
 // If the author has too many open, this closes their oldest. Refusing the new one would hide its
 // clashes from them.

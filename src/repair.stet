@@ -1,15 +1,25 @@
-// Searches for renumberings that would clear an edit's clashes. Nothing rests on this search being
-// right, because `Network.apply` checks its answer.
+// Searches for renumberings that would clear an edit's clashes. It isn't proved that they do,
+// because `Network.apply` checks that when they're accepted.
 import ./cells { Cell, Identity, Name, NamedCell, Signal, Update, identity_count }
-import ./clashes { Clash }
+import ./clashes { Clash, has_distinct_names }
 import ./coverage { disks_overlap, overlap }
 import ./network { Network }
+import ./proposals { only_renumber }
 import ./refusal { Obstacle }
 
 // Returns the renumberings to make after `update`, which has the clashes in `found`. With
 // `is_pinned`, the updated cell's own identity isn't one of them.
 pub fn find(network: Network, update: Update, found: [Clash], is_pinned: Bool) -> List<Update>
     fails Obstacle {
+  claim if succeeds { only_renumber(result, update) }
+  claim if succeeds {
+    every it in result { network.freezes.row(it.name) is none }
+  }
+
+  claim if succeeds and is_pinned and every clash in found { clash.first != clash.second } {
+    every it in result { it.name != update.name }
+  }
+
   name = update.name
   channel = channel_with(network, name, update.after)
   neighbors = coverage.neighbors(channel, name, update.after)
@@ -72,6 +82,9 @@ pub spec fn is_taken(network: Network, signal: Signal, identity: Identity) -> Bo
 
 // Returns the cells on this cell's channel, with it in place of any that has its name.
 fn channel_with(network: Network, name: Name, cell: Cell) -> List<NamedCell> {
+  claim has_distinct_names(result)
+  claim every (other, its) in result { other != name or its == cell }
+
   var channel = network.list()
   channel.retain(((other, its)) => its.signal.channel == cell.signal.channel and other != name)
   channel.push((name, cell))
@@ -80,6 +93,16 @@ fn channel_with(network: Network, name: Name, cell: Cell) -> List<NamedCell> {
 
 type Attempt = renumbered(List<Update>) | blocked(Obstacle)
 
+// Each update gives one of the channel's cells an identity, and no cell has two.
+spec fn renumber_cells_of(updates: [Update], channel: [NamedCell]) -> Bool {
+  every i, update in updates {
+    update.before is some(cell)
+      and channel.has((update.name, cell))
+      and update.after.signal == cell.signal
+      and every j in 0..i { updates[j].name != update.name }
+  }
+}
+
 // Renumbers the cells in `first`, and all but one of any other neighbors that share an identity.
 fn renumber_from(
   network: Network,
@@ -87,6 +110,13 @@ fn renumber_from(
   neighbors: [NamedCell],
   first: [Name],
 ) -> Attempt {
+  claim if result is :renumbered(updates) and has_distinct_names(channel) {
+    renumber_cells_of(updates, channel) and every update in updates {
+      network.freezes.row(update.name) is none
+        and (first.has(update.name) or any (name, _) in neighbors { name == update.name })
+    }
+  }
+
   var losers = Set.of(first), kept = Set<Identity>()
   for (name, cell) in neighbors.sorted_by(((name, _)) => not network.freezes.has(name)) {
     if not losers.has(name) and not kept.add(cell.identity) { losers.add(name) }
@@ -105,12 +135,19 @@ type Identities = [Bool; identity_count]
 // Gives each loser in turn an identity that no cell within two hops has. It never goes back on a
 // choice, so when identities are nearly used up it can miss a numbering that exists.
 fn renumber(channel: [NamedCell], losers: Set<Name>) -> Attempt {
+  claim if result is :renumbered(updates) and has_distinct_names(channel) {
+    renumber_cells_of(updates, channel) and every update in updates { losers.has(update.name) }
+  }
+
   var settled = channel.filter(((name, _)) => not losers.has(name)).map(((_, cell)) => cell)
 
   // The identities of the settled cells that overlap each cell. Losers share most of their
   // neighbors, so this saves a scan of the channel for each pair of a loser and a neighbor.
   var heard_at = Map<Name, Identities>(), renumberings = List<Update>()
-  for (name, cell) in channel {
+  for at, (name, cell) in channel {
+    invariant if has_distinct_names(channel) { renumber_cells_of(renumberings, channel[..at]) }
+    invariant every update in renumberings { losers.has(update.name) }
+
     if not losers.has(name) { continue }
     hubs = channel.filter(((_, hub)) => overlap(cell.signal, hub.signal))
     var taken: Identities = [false; identity_count]

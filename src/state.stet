@@ -16,7 +16,10 @@ pub const database = saved_state.Database<State>.new()
 
 pub fn State.new() -> State { State {} }
 
-pub proof fn new_network_is_clash_free() { claim State {}.network.is_clash_free() }
+pub proof fn new_state_is_valid() {
+  claim State {}.network.is_clash_free()
+  claim State {}.proposals.are_as_shown()
+}
 
 pub State is saved_state.Stored {
   fn rules(before: State, after: State, edit tx: saved_state.Tx) {
@@ -43,9 +46,10 @@ pub State is saved_state.Stored {
     )
     proved require fixed
 
-    // This one is only proved. Testing it here would repeat the work of `Network.apply`.
+    // These are only proved. Testing the first here would repeat the work of `Network.apply`.
     if not tx.skips_proof {
       proved require if before.network.is_clash_free() { after.network.is_clash_free() }
+      proved require if before.proposals.are_as_shown() { after.proposals.are_as_shown() }
     }
   }
 }
