@@ -12,6 +12,10 @@ import ./cells { Name }
 import ./state { database }
 import ./talk
 
+// There's one way to save a change, so the claims on that path cover them all.
+claim never uses saved_state.Database.change except [talk.respond]
+claim never uses talk.respond except [talk.handle_connection]
+
 data Options is cli.Cli {
   listen: net.Address,  // where engineers connect
   data: cli.File?,      // the folder that holds the network (data by default)

@@ -7,13 +7,14 @@ import server/auth_throttle
 import server/config
 import server/listener
 import server/rules
+import server/saved_state
 import ./cells { Name }
 import ./commands
 import ./mirror { Mirror }
 import ./refusal { Refusal }
 import ./replies
 import ./requests
-import ./state { database }
+import ./state { State, database }
 
 const max_line_size = 1_024
 
@@ -31,6 +32,9 @@ pub const options: listener.Options = listener.Options {
 }
 
 pub fn handle_connection(edit connection: listener.Connection, tokens: config.Tokens) {
+  // Every request is run for the engineer who signed in on this connection.
+  claim before respond(asker, _, _) { last sign_in returned name and name == asker }
+
   engineer = sign_in(edit connection, tokens) else return
   connection.send("OK {engineer}\n")
 
@@ -63,6 +67,12 @@ pub fn handle_connection(edit connection: listener.Connection, tokens: config.To
 // Reads the first line, and returns the engineer whose token it has. Any other client is told why
 // it's being turned away.
 fn sign_in(edit connection: listener.Connection, tokens: config.Tokens) -> Name? {
+  claim if succeeds and result is some(name) {
+    any auth_throttle.verify_token_text(_, _, known) returned :valid(owner) {
+      owner == name and identical(known, tokens)
+    }
+  }
+
   line = read_request(edit connection).utf8_lossy()
   ["HELLO", token] = line.words().list() else {
     connection.send("ERR hello\n")
@@ -105,6 +115,19 @@ fn read_while_mirroring(edit connection: listener.Connection, edit mirror: Mirro
 }
 
 fn respond(engineer: Name, edit watched: Mirror?, line: [u8]) -> Text {
+  claim before commands.run(_, asker, command) {
+    asker == engineer and requests.parse(line) returns :command(parsed) and parsed == command
+  }
+
+  // Only a command saves anything, and it's one change.
+  claim before saved_state.Database.change(_, _, _) { requests.parse(line) returns :command(_) }
+  claim saved_state.Database.change.calls.size <= 1
+
+  // A command's reply is the one that the store gives back once it has saved the change.
+  claim if succeeds and requests.parse(line) returns :command(_) {
+    any saved_state.Database<State>.change<Text>(_, _) returned reply { reply == result }
+  }
+
   match requests.parse(line) {
     :show(name) => commands.show(database.state(), name)
     :watch(area) => {
