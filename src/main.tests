@@ -1,7 +1,8 @@
 // These tests run the real main on a simulated network, disk and clock.
 import tasks
 import server/scenarios {
-  checkpoint, close, power_loss, send_sigterm, set_disk_fault, start, wait, write_bytes,
+  checkpoint, close, count_files_containing, power_loss, send_sigterm, set_disk_fault, start, wait,
+  write_bytes,
 }
 
 with scenarios
@@ -123,6 +124,57 @@ test "a freeze belongs to the engineer, and outlasts their connection" {
     expect send("bo", "THAW a") == "ERR frozen a"
     sign_in("ann")
     expect send("ann", "THAW a") == "OK 3"
+  })
+}
+
+// ## Tokens
+
+test "a client has a minute to sign in" {
+  with_server(() => {
+    expect not write_bytes("cy", "", 58s).is_closed()
+    expect write_bytes("cy", "", 4s).is_closed()
+  })
+}
+
+test "a wrong token gets the same reply however nearly right it is" {
+  with_server(() => {
+    token = token_of("cy")
+    guess = each(
+      "cy",
+      "x".repeat(token.size),
+      token.trim_suffix("y"),
+      token + "x",
+      token.upper_ascii(),
+      "cy:{token}",
+    )
+    reply = write_bytes("stranger", "HELLO {guess}\n", 10s)
+    expect reply.bytes() == "ERR token\n" and reply.is_closed()
+  })
+}
+
+test "a token is never sent back, logged or saved, even if it comes on the wrong line" {
+  with_server(() => {
+    since = checkpoint()
+    token = token_of("cy")
+    sign_in("cy")
+    expect send("cy", "ADD a 0 0 0 1 7\nFREEZE a t1") == "OK 1\nOK 2"
+    expect send("cy", "HELLO {token}") == "ERR unknown"
+    expect send("stranger", each("{token}", "HELLO {token} again")) == "ERR hello"
+
+    send_sigterm()
+    start([])
+    expect not since.was_logged(token) and not since.output().contains(token)
+    expect count_files_containing(token) == 0
+  })
+}
+
+test "a new token for an engineer's name can thaw their cell, and the old one stops working" {
+  with_server(() => {
+    expect send("ann", "ADD a 0 0 0 1 7\nFREEZE a t1") == "OK 1\nOK 2"
+    send_sigterm()
+    start(["TOKENS=ann:a-new-token-for-her-successor"])
+    expect send("leaver", "HELLO {token_of("ann")}") == "ERR token"
+    expect send("successor", "HELLO a-new-token-for-her-successor\nTHAW a") == "OK ann\nOK 3"
   })
 }
 
