@@ -225,15 +225,45 @@ test "a step doesn't wait for the rest of a request, or spoil it" {
   })
 }
 
+test "a client's own change reaches its mirror before the reply to its next request" {
+  with_server(() => {
+    expect send("bo", "WATCH 0 0 0 0\nADD a 0 0 0 1 7\nMOVE a 1 1\nUNWATCH") == """
+      OK 0
+      STEP 0
+      END
+      OK 1
+      STEP 1
+      CELL a 0 0 0 1 7
+      END
+      OK 2
+      STEP 2
+      GONE CELL a
+      END
+      OK 2
+      """
+  })
+}
+
+// Has Bo ask for more than his connection can hold, and read none of it.
+fn stall_bo() {
+  _ = send("bo", "WATCH 0 0 0 0")
+  adds = List.filled_by(40, i => "ADD {"c".repeat(28)}{i} 0 0 0 1")
+  _ = send("ann", adds.join("\n"))
+  _ = write_bytes("bo", "WATCH 0 0 0 0\n".repeat(100), 0s)
+}
+
+test "a viewer who reads nothing for a minute is disconnected" {
+  with_server(() => {
+    stall_bo()
+    (silence, is_dropped) = each((55s, false), (65s, true))
+    wait(silence)
+    expect write_bytes("bo", "", 1s).is_closed() == is_dropped
+  })
+}
+
 test "a viewer who stops reading holds up nobody, and then catches up" {
   with_server(() => {
-    _ = send("bo", "WATCH 0 0 0 0")
-
-    // The replies to these are more than the connection can hold.
-    adds = List.filled_by(40, i => "ADD {"c".repeat(28)}{i} 0 0 0 1")
-    _ = send("ann", adds.join("\n"))
-    _ = write_bytes("bo", "WATCH 0 0 0 0\n".repeat(100), 0s)
-
+    stall_bo()
     expect send("ann", "ADD late 0 0 0 2") == "OK 41"
 
     // Bo's last WATCH was only read after Ann's change.
@@ -299,6 +329,60 @@ test "two repairs that pick the same identity can't both be accepted" {
   })
 }
 
+test "a mirror that starts while two repairs are accepted only ever has each whole" {
+  with_server(() => {
+    propose_repair()
+    expect send("bo", "ADD c 0 0 0 2 7\nADD d 0 0 0 2 7").ends_with("RENUMBER c 0\nHELD 5")
+    sign_in("cy")
+    (anns, bos, started) = simulate(
+      only: [],
+      () => tasks.all(
+        () => send("ann", "ACCEPT 3"),
+        () => send("bo", "ACCEPT 5"),
+        () => send("cy", "WATCH 0 0 100 0"),
+      ),
+    )
+    expect [anns, bos].sorted() == ["OK 6", "OK 7"]
+
+    // Each repair has a line for its new cell and one for the renumbered cell, which come together
+    // in the first step at or past its revision, and in no other.
+    repairs = [
+      (anns, "CELL b 100 0 0 1 7", "CELL a 0 0 0 1 1"),
+      (bos, "CELL d 0 0 0 2 7", "CELL c 0 0 0 2 0"),
+    ]
+    var shown = 0
+    for step in "{started}\n{receive("cy")}".split_text("STEP ").list()[1..] {
+      revision = step.lines()[0].to_int() else panic("a step begins with its revision")
+      for (reply, added, renumbered) in repairs {
+        saved = reply.trim_prefix("OK ").to_int() else panic("both were accepted")
+        is_due = shown < saved <= revision
+        expect step.contains(added) == is_due and step.contains(renumbered) == is_due
+      }
+
+      shown = revision
+    }
+
+    expect shown == 7
+  })
+}
+
+test "freezes and proposals survive a power failure, and ids carry on from where they were" {
+  with_server(() => {
+    propose_repair()
+    expect send("bo", "FREEZE a t1") == "OK 4"
+    power_loss()
+    start([])
+    sign_in("cy")
+    expect send("cy", "ACCEPT 3\nTHAW a") == "ERR frozen a\nERR frozen a"
+    expect send("cy", "MOVE far 0 0\nNUMBER far 7") == "OK 5\nCLASH 7 far a\nERR frozen a"
+    expect send("cy", "ADD c 0 0 0 1 0").ends_with("HELD 6")
+
+    close("bo")
+    sign_in("bo")
+    expect send("bo", "THAW a\nACCEPT 3") == "OK 7\nOK 8"
+  })
+}
+
 // This runs many times, each with a different fault inside `simulate`: a crash, a power loss, a
 // full disk or a failed sync, at each write and sync in turn.
 test "whatever fails, a repair is saved whole or not at all, and is kept if anyone heard of it" {
@@ -324,6 +408,29 @@ test "whatever fails, a repair is saved whole or not at all, and is kept if anyo
         RENUMBER a 1
         END
         """
+    }
+  })
+}
+
+test "whatever fails, any other command is kept if it was confirmed, and is never half done" {
+  with_server(() => {
+    propose_repair()
+    expect send("ann", "FREEZE far t1") == "OK 4"
+    (request, confirmation, news) = each(
+      ("MOVE a 5 5", "OK 5", "CELL a 5 5 0 1 7\n"),
+      ("ADD c 0 0 0 1 7", "HELD 5", "PROPOSAL 5 ann c 0 0 0 1 7\nCLASH 7 c a\nRENUMBER a 1\n"),
+      ("FREEZE a t2", "OK 5", "CELL a 0 0 0 1 7 frozen ann t2\n"),
+      ("THAW far", "OK 5", "CELL far 900 0 0 1 0\n"),
+      ("REMOVE a", "OK 5", "STEP 5\nCELL far "),
+      ("REJECT 3", "OK 5", "frozen ann t1\nEND"),
+    )
+    before = send("bo", "WATCH 0 0 900 900")
+    reply = simulate(() => last_line(send("ann", request)))
+
+    sign_in("cy")
+    after = send("cy", "WATCH 0 0 900 900")
+    if after != before or reply == confirmation {
+      expect after.starts_with("OK 5\n") and after.contains(news)
     }
   })
 }

@@ -94,8 +94,15 @@ def fill_network(editor):
         f"ADD town{i} {100_000 + i % 100 * 75} {i // 100 * 75} 0 1"
         for i in range(MAX_CELLS - len(islands) - len(tower))
     ]
-    editor.run_all(islands + tower + town)
+    editor.run_all(islands + tower + town[:-1])
+
+    # This is proposed while there's still room for it, and reserves none.
+    verdict, proposal = editor.ask("ADD late 0 0 0 1 7")[-1].split()
+    assert verdict == "HELD"
+    editor.run_all(town[-1:])
     assert editor.ask("ADD extra -500000 0 0 1") == ["ERR full"]
+    assert editor.ask(f"ACCEPT {proposal}") == ["ERR full"]
+    editor.run_all([f"REJECT {proposal}"])
 
 
 def check_largest_repair(editor, viewers):
