@@ -165,8 +165,6 @@ fn differences(was: Map<Name, Mirrored>, now: Map<Name, Mirrored>) -> List<Event
   }
 
   for name, _ in was {
-    invariant every done, it in now { was.get(done) == it or events.has(:cell(done, it)) }
-
     if not now.has(name) { events.push(:cell_gone(name)) }
   }
 

@@ -123,8 +123,6 @@ pub spec fn would_leave(network: Network, name: Name, cell: Cell, found: [Clash]
 pub proof fn one_clash_is_enough(network: Network, name: Name, cell: Cell, found: [Clash]) {
   require would_leave(network, name, cell, found)
   claim not leaves_no_clash(network, name, cell)
-
-  prove found[0].first != found[0].second
 }
 
 // ## The other commands

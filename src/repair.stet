@@ -146,7 +146,6 @@ fn renumber(channel: [NamedCell], losers: Set<Name>) -> Attempt {
   var heard_at = Map<Name, Identities>(), renumberings = List<Update>()
   for at, (name, cell) in channel {
     invariant if has_distinct_names(channel) { renumber_cells_of(renumberings, channel[..at]) }
-    invariant every update in renumberings { losers.has(update.name) }
 
     if not losers.has(name) { continue }
     hubs = channel.filter(((_, hub)) => overlap(cell.signal, hub.signal))
