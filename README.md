@@ -88,23 +88,45 @@ A mirror has the cells in its area, the outside cells within two hops of one, an
 A refused request changes nothing. But after `ERR down`, or no reply, a change may or may not have been saved, so look before you send it again.
 
 ## What's proved
-The proofs take the library's store on trust.
-- A new network has no clash, and no change that the server can save brings one in.
-- No change renumbers or removes a frozen cell, and a freeze ends only when its engineer thaws that cell.
-- An accepted proposal is closed, and changes just the cells that it lists, to the values that it lists. Each of them was still as the proposal found it.
-- When a mirror catches up with a revision, it has exactly that revision's cells in its area and within two hops of one. The step's events cover the whole difference from what it had before.
+**Of every saved change,** including those of commands that are added later:
+- A new network has no clash, and no change brings one in.
+- No change renumbers or removes a frozen cell.
+- Each change adds one to the revision. A proposal's id is the revision that saved it, and the proposal never changes.
+- A proposal's repair changes nothing but identities, and names no cell twice.
+
+The second and third are also checked as each change is saved. The first and last aren't, and hold for data that began as this server's empty network.
+
+**Of the commands:**
+- An edit that gets `OK` has changed just its own setting of its own cell.
+- An edit gets `OK` if its cell exists (or for `ADD`, doesn't), it would leave no clash, it doesn't renumber a frozen cell and there's room. An `ADD` with no identity gets `OK` if it would with any.
+- A held edit changes no cell and no freeze, and closes nobody else's proposal. Its proposal has the edit as it was asked, and at least one clash, all of which the edit really would leave. The repair leaves alone the cells that are frozen, and the identity that an `ADD` or a `NUMBER` gave.
+- `ACCEPT` closes the proposal, and leaves the proposal's cell as proposed and each renumbered cell with its new identity. Nothing else changes, and each of those cells was still as the proposal found it.
+- If those cells are as it found them, none that it renumbers is frozen and there's room, `ACCEPT` is only refused for clashes that it really would leave.
+- `REMOVE`, `FREEZE`, `THAW` and `REJECT` succeed exactly when they should, and change just their own cell, freeze or proposal. A freeze ends only when its engineer thaws that cell.
+- A request runs only after its connection's token was found valid, and for that token's engineer. A command is one change to the store, and its `OK` or `HELD` is the reply that the store hands back once it has saved that change.
+
+**Of a mirror** that catches up with a revision:
+- It has exactly that revision's cells in its area and within two hops of one, with their freezes, and exactly the open proposals that concern them.
+- One step, which names that revision, covers the whole difference from what it had before.
+
+**Where the proofs stop.** They take the library on trust, including that its store saves a change whole, discards a refused one and shows only what's on disk, and that it compares tokens correctly. They begin with a parsed request, and don't cover how a proposal or a step is written as lines, or that the connection sends those lines and no others. They say nothing of a call that panics. Their idea of overlap uses the code's table of reaches.
 
 ## What's only tested
-- The table of reaches, which the proofs' idea of overlap shares with the code.
-- That an edit without a clash is applied as it was asked, and that a proposal holds that edit and names its clashes.
-- That a repair works, renumbers as few cells as possible, and is found whenever freezes allow one and identities are plentiful. Random requests are compared with a slow model.
-- Which proposals a mirror shows, that it catches up after each change, and that steps and replies are written out correctly.
-- Signing in, engineers acting at once, and that a confirmed change survives a crash or a power failure.
-- Size. test/largest.py runs 10,000 cells, a repair of 502 and 100 viewers. An edit then takes a few milliseconds, and a mirror follows within about half a second.
+Three engineers' random requests, and two mirrors, are compared line by line with a slow model (src/model.tests). That and plain examples cover:
+- The table of reaches, how requests are parsed, how replies and steps are written, and `SHOW`.
+- The reason that a refusal gives, and that a proposal names every cell that's in a clash.
+- That a repair works, renumbers as few cells as possible, picks the numbers that NOTES.md says, and is found whenever freezes allow one and identities are plentiful. Whether it works is checked again at each `ACCEPT`.
+- The limit of 20 open proposals.
+
+The whole server is run on a simulated network and disk (src/main.tests), or for real, to cover:
+- That a connection's mirror catches up after each change, and that its step is sent whole.
+- Wrong and replaced tokens, that a token isn't sent back, logged or saved, and the time limits on clients.
+- Engineers acting at once, and that a confirmed change survives a crash or a power failure.
+- Size, and the limit of 10,000 cells. test/largest.py runs that many, a repair of 502 and 100 viewers. An edit then takes a few milliseconds, and a mirror follows within about half a second.
 
 ## The code
 - **cells**, **coverage** and **clashes** define a cell, overlap and a clash. Only **network** can change a cell.
 - **repair** searches for renumberings, and **proposals** holds them.
 - **areas** and **mirror** work out what each viewer is sent.
-- **requests** parses a line, **commands** carries it out, and **replies** writes the answer or the **refusal**.
+- **requests** parses a line, **commands** carries it out, and **replies** writes the answer or the **refusal**. **promises** defines the terms of the commands' claims.
 - **state** has what's saved, **talk** handles a connection, and **main** starts the server.

@@ -27,7 +27,7 @@ pub fn run(edit state: State, engineer: Name, command: Command) -> Text {
       and promises.only_closes(old state, state, id)
   }
 
-  // That's all that its lines showed. `State.rules` has the proof that this condition always holds.
+  // It does no more than its lines showed. `State.rules` proves that `are_as_shown` always holds.
   claim if succeeds and command is :accept(id) and (old state).proposals.are_as_shown() {
     (old state).proposals.open.row(id) is some(proposal)
       and promises.is_as_read((old state).network, state.network, proposal)
@@ -154,7 +154,7 @@ fn update_for(network: Network, name: Name, change: Change) -> Update {
   Update { name, before, after }
 }
 
-// If a new cell can be added at all, it can be with just the identities that aren't taken.
+// If a new cell fits with some identity, it fits with exactly those that aren't taken.
 proof fn any_free_identity_fits(network: Network, name: Name) {
   require network.cells.row(name) is none
   claim every cell: Cell {
