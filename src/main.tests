@@ -413,6 +413,7 @@ test "whatever fails, a repair is saved whole or not at all, and is kept if anyo
 }
 
 test "whatever fails, any other command is kept if it was confirmed, and is never half done" {
+  set_time_limit(120s)
   with_server(() => {
     propose_repair()
     expect send("ann", "FREEZE far t1") == "OK 4"
