@@ -87,3 +87,19 @@ test "a new cell gets an identity from three hops away, but not from two" {
   expect ask(edit state, "ADD next 450 0 0 1") == "OK 507"
   expect state.network.cell("new").identity == 77 and state.network.cell("next").identity == 0
 }
+
+test "a frozen rival isn't blamed when it's another cell that has no free identity" {
+  set_time_limit(120s)
+
+  // The hub could give way to its rival. But it also joins a and b, and b has every identity within
+  // two hops.
+  setup = clump("c", 450, 2, 504) + [
+    "ADD link 300 0 0 1 1",
+    "ADD a -150 0 0 1 0",
+    "ADD b 150 0 0 1 0",
+    "ADD rival 0 150 0 1 2",
+    "ADD hub 5000 0 0 1 2",
+  ]
+  expect repair_of_move(setup, "hub", 0, 0) == "exhausted b"
+  expect repair_of_move(setup + ["FREEZE rival t"], "hub", 0, 0) == "exhausted b"
+}
