@@ -31,3 +31,8 @@ pub fn state_after(lines: [Text]) -> State {
 
   state
 }
+
+// A clump of cells that all overlap, with identities from `first` up to but not including `end`.
+pub fn clump(prefix: Str, x: Int, first: Int, end: Int) -> List<Text> {
+  List.filled_by(end - first, i => "ADD {prefix}{first + i} {x} 0 0 1 {first + i}")
+}

@@ -1,6 +1,6 @@
 // At 0 dBm, two cells are neighbors if they're less than 200 m apart.
 import ./cells { Signal }
-import ./helpers { ask, state_after }
+import ./helpers { ask, clump, state_after }
 
 // Returns the repair for moving a cell, as in "a 7>0 b 7>1", once the network has accepted it.
 fn repair_of_move(setup: [Text], name: Name, x: Int, y: Int, is_pinned: Bool = false) -> Text {
@@ -55,11 +55,6 @@ test "a frozen rival isn't blamed when the moved cell could give way to it" {
 test "a new identity is the least used on the channel" {
   others: List<Text> = ["ADD far 9000 0 0 1 0", "ADD other 0 0 0 2 1"]
   expect repair_of_move(pair + others, "b", 100, 0) == "b 7>1"
-}
-
-// A clump of cells that all overlap, with identities from `first` up to but not including `end`.
-fn clump(prefix: Str, x: Int, first: Int, end: Int) -> List<Text> {
-  List.filled_by(end - first, i => "ADD {prefix}{first + i} {x} 0 0 1 {first + i}")
 }
 
 test "the last free identity is found, and then there's no repair" {
