@@ -20,7 +20,7 @@
 - Of a cell's neighbors that share a number, a frozen one keeps it, or else the first by name.
 - A new number is the free one that the fewest cells on the channel have, and on a tie the lowest.
 - A repair only renumbers cells that are in a clash, and never goes back on a choice. So where nearly all 504 numbers are in use within two hops, an edit may get `ERR exhausted` though some wider renumbering would work.
-- An edit that freezes make unrepairable is refused in the name of a frozen cell whose clash is with another that can't give way.
+- An edit that freezes make unrepairable is refused in the name of a frozen cell whose clash is with another that can't give way. Thawing each cell that's named leads to a proposal. If the identities would run out anyway, the refusal is `ERR exhausted`.
 - A proposal's `CLASH` lines name every cell in a clash, but not every pair of them. A refused `ACCEPT` only shows those around one of its cells.
 - A proposal never changes, so its `CLASH` lines are those at the time that it was made. It reserves nothing, and stays open if an `ACCEPT` is refused.
 - A proposal is only stale while a cell differs from how it found it. If that cell is changed back, the proposal can be accepted again.

@@ -122,11 +122,15 @@ fn renumber_from(
     if not losers.has(name) and not kept.add(cell.identity) { losers.add(name) }
   }
 
-  for name in losers {
-    if network.freezes.has(name) { return :blocked(:frozen(name)) }
+  // A thaw ends someone's test, so a freeze is only blamed if the repair would work without it.
+  attempt = renumber(channel, losers)
+  if attempt is :renumbered(_) {
+    for name in losers {
+      if network.freezes.has(name) { return :blocked(:frozen(name)) }
+    }
   }
 
-  renumber(channel, losers)
+  attempt
 }
 
 // For each identity, whether it's in the set.
