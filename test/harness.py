@@ -1,0 +1,71 @@
+"""Starts the built server and talks to it, for the scripts beside this file.
+
+The test runner sets PROGRAM and PORT, and starts each script in an empty folder.
+"""
+import contextlib
+import os
+import socket
+import subprocess
+import threading
+
+PORT = int(os.environ["PORT"])
+TOKEN = "a-token-for-this-test-only"
+MAX_CELLS = 10_000
+EVERYWHERE = "-1000000 -1000000 1000000 1000000"
+
+
+@contextlib.contextmanager
+def running_server():
+    server = subprocess.Popen(
+        [os.environ["PROGRAM"], "--listen", f"127.0.0.1:{PORT}"],
+        env={**os.environ, "TOKENS": f"ann:{TOKEN}"},
+        stdout=subprocess.PIPE,
+    )
+    try:
+        assert server.stdout.readline().startswith(b"listening"), "the server didn't start"
+        yield server
+    finally:
+        server.kill()
+        server.wait()
+
+
+class Client:
+    def __init__(self):
+        self.socket = socket.create_connection(("127.0.0.1", PORT), timeout=120)
+        self.lines = self.socket.makefile("r")
+        self.cells = {}
+        assert self.ask(f"HELLO {TOKEN}") == ["OK ann"]
+
+    def read_through(self, *last_words):
+        lines = []
+        while not lines or lines[-1].split()[0] not in last_words:
+            line = self.lines.readline()
+            assert line, "the server closed the connection"
+            lines.append(line.rstrip())
+        return lines
+
+    def ask(self, request):
+        self.socket.sendall(f"{request}\n".encode())
+        return self.read_through("OK", "HELD", "ERR")
+
+    def run_all(self, requests):
+        """Sends the requests without waiting for replies, which all have to be OK."""
+        text = "".join(f"{request}\n" for request in requests)
+        threading.Thread(target=self.socket.sendall, args=(text.encode(),), daemon=True).start()
+        for request in requests:
+            reply = self.read_through("OK", "HELD", "ERR")
+            assert reply[-1].startswith("OK"), (request, reply)
+
+    def watch(self, area):
+        assert self.ask(f"WATCH {area}")[-1].startswith("OK")
+        self.cells = {}
+        self.read_step()
+
+    def read_step(self):
+        step = self.read_through("END")
+        for words in map(str.split, step):
+            if words[0] == "CELL":
+                self.cells[words[1]] = words[2:]
+            elif words[:2] == ["GONE", "CELL"]:
+                del self.cells[words[2]]
+        return step
