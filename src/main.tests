@@ -383,6 +383,9 @@ test "freezes and proposals survive a power failure, and ids carry on from where
   })
 }
 
+// A change can still be on its way to a slow disk after its connection has been reset.
+fn let_saves_finish() { wait(10s) }
+
 // This runs many times, each with a different fault inside `simulate`: a crash, a power loss, a
 // full disk or a failed sync, at each write and sync in turn.
 test "whatever fails, a repair is saved whole or not at all, and is kept if anyone heard of it" {
@@ -390,6 +393,7 @@ test "whatever fails, a repair is saved whole or not at all, and is kept if anyo
     propose_repair()
     _ = send("bo", "WATCH 0 0 0 0")
     reply = simulate(() => send("ann", "ACCEPT 3"))
+    let_saves_finish()
     pushed = receive("bo")
 
     repaired = "CELL a 0 0 0 1 1\nCELL b 100 0 0 1 7"
@@ -427,6 +431,7 @@ test "whatever fails, any other command is kept if it was confirmed, and is neve
     )
     before = send("bo", "WATCH 0 0 900 900")
     reply = simulate(() => last_line(send("ann", request)))
+    let_saves_finish()
 
     sign_in("cy")
     after = send("cy", "WATCH 0 0 900 900")
