@@ -48,12 +48,14 @@ class Client:
         self.socket.sendall(f"{request}\n".encode())
         return self.read_through("OK", "HELD", "ERR")
 
-    def run_all(self, requests):
-        """Sends the requests without waiting for replies, which all have to be OK."""
+    def ask_all(self, requests):
+        """Sends the requests without waiting for replies, and then returns those."""
         text = "".join(f"{request}\n" for request in requests)
         threading.Thread(target=self.socket.sendall, args=(text.encode(),), daemon=True).start()
-        for request in requests:
-            reply = self.read_through("OK", "HELD", "ERR")
+        return [self.read_through("OK", "HELD", "ERR") for _ in requests]
+
+    def run_all(self, requests):
+        for request, reply in zip(requests, self.ask_all(requests)):
             assert reply[-1].startswith("OK"), (request, reply)
 
     def watch(self, area):

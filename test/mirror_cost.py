@@ -4,6 +4,8 @@
 Every mirror is worked out again after each change, and other requests wait meanwhile. So a hundred
 viewers multiply this cost into every edit.
 """
+import random
+import shutil
 import time
 
 from harness import EVERYWHERE, MAX_CELLS, Client, running_server
@@ -37,9 +39,35 @@ def check_town_with_tower(client):
     check_areas(client, "a town with a tower", ["0 0 7500 3750"])
 
 
+def check_drawn_network(client, rng):
+    """Draws a town's shape, channels, powers and towers, and then areas that cut through it."""
+    columns, slant, channels = rng.choice([40, 100, 250]), rng.choice([0, 1]), rng.choice([1, 7])
+    powers = rng.choice([[0], [0, 5, 10]])
+    sites = [(i % columns * 150, (i // columns + i % columns * slant) * 150) for i in range(9_900)]
+    cells = [f"{x} {y} {rng.choice(powers)} {rng.randrange(channels)}" for x, y in sites]
+    towers = [f"{x} {y} 60 {100 + i}" for i, (x, y) in enumerate(rng.sample(sites, 20))]
+
+    # These share the town's channels, from just too far away to overlap it.
+    east, north = map(max, zip(*sites))
+    towers += [f"{rng.randrange(east)} -7000 60 {rng.randrange(channels)}" for _ in range(80)]
+
+    added = client.ask_all([f"ADD c{i} {cell}" for i, cell in enumerate(cells + towers)])
+    assert sum(reply[-1].startswith("OK") for reply in added) > 0.9 * MAX_CELLS
+
+    label = f"{columns} columns, slant {slant}, {channels} channels, powers {powers}"
+    x, y = rng.randrange(east // 3, east * 2 // 3), rng.randrange(north // 3, north * 2 // 3)
+    areas = [f"0 -7000 {x} {north}", f"0 -7000 {east} {y}", f"{x} {y} {east} {north}"]
+    check_areas(client, label, areas)
+
+
 def main():
     with running_server():
         check_town_with_tower(Client())
+
+    for seed in range(4):
+        shutil.rmtree("data")
+        with running_server():
+            check_drawn_network(Client(), random.Random(seed))
 
 
 main()
