@@ -9,16 +9,21 @@ import subprocess
 import threading
 
 PORT = int(os.environ["PORT"])
-TOKEN = "a-token-for-this-test-only"
+ENGINEERS = ["ann"] + [f"engineer{i}" for i in range(9)]
 MAX_CELLS = 10_000
 EVERYWHERE = "-1000000 -1000000 1000000 1000000"
 
 
+def token_of(engineer):
+    return f"a-test-token-for-{engineer}"
+
+
 @contextlib.contextmanager
-def running_server():
+def running_server(**settings):
+    tokens = ",".join(f"{engineer}:{token_of(engineer)}" for engineer in ENGINEERS)
     server = subprocess.Popen(
         [os.environ["PROGRAM"], "--listen", f"127.0.0.1:{PORT}"],
-        env={**os.environ, "TOKENS": f"ann:{TOKEN}"},
+        env={**os.environ, **settings, "TOKENS": tokens},
         stdout=subprocess.PIPE,
     )
     try:
@@ -30,11 +35,11 @@ def running_server():
 
 
 class Client:
-    def __init__(self):
+    def __init__(self, engineer="ann"):
         self.socket = socket.create_connection(("127.0.0.1", PORT), timeout=120)
         self.lines = self.socket.makefile("r")
         self.cells = {}
-        assert self.ask(f"HELLO {TOKEN}") == ["OK ann"]
+        assert self.ask(f"HELLO {token_of(engineer)}") == [f"OK {engineer}"]
 
     def read_through(self, *last_words):
         lines = []
