@@ -1,6 +1,9 @@
 #!/usr/bin/env python3
 """Checks that viewers fit in the memory that's set aside for them, however large their steps are."""
-from harness import ENGINEERS, EVERYWHERE, Client, running_server
+import random
+import shutil
+
+from harness import ENGINEERS, EVERYWHERE, MAX_CELLS, Client, running_server
 
 # The listener counts on a few megabytes for each connection, so this is about twice enough.
 VIEWERS = 40
@@ -42,10 +45,27 @@ def check_viewers(cell_count, proposal_count):
     assert all(read_step(viewer) == first for viewer in viewers[1:])
 
 
+def check_drawn_mirror(rng):
+    """Draws how many cells, freezes and proposals there are, and how large each proposal is."""
+    town = [name("c", i) for i in range(rng.choice([3_000, MAX_CELLS - 504]))]
+    editor = Client()
+    editor.run_all([f"ADD {cell} {i * 100} -900000 0 262143" for i, cell in enumerate(town)])
+    editor.run_all([f"FREEZE {cell} {cell}" for cell in town[: rng.choice([1_000, len(town)])]])
+
+    engineers, island_count = ENGINEERS[: rng.randint(3, 10)], rng.randint(250, 503)
+    open_proposals(engineers, island_count)
+    check_viewers(len(town) + island_count + 1, 20 * len(engineers))
+
+
 def main():
     with running_server(STET_MEMORY=MEMORY):
         open_proposals(ENGINEERS[:5], 503)
         check_viewers(504, 100)
+
+    for seed in range(3):
+        shutil.rmtree("data")
+        with running_server(STET_MEMORY=MEMORY):
+            check_drawn_mirror(random.Random(seed))
 
 
 main()
