@@ -1,6 +1,7 @@
 // Runs requests on a plain State, with no server.
 import ./cells { Name }
 import ./commands
+import ./mirror { Step }
 import ./replies
 import ./requests
 import ./state { State }
@@ -35,4 +36,10 @@ pub fn state_after(lines: [Text]) -> State {
 // A clump of cells that all overlap, with identities from `first` up to but not including `end`.
 pub fn clump(prefix: Str, x: Int, first: Int, end: Int) -> List<Text> {
   List.filled_by(end - first, i => "ADD {prefix}{first + i} {x} 0 0 1 {first + i}")
+}
+
+pub fn step_text(step: Step) -> Text {
+  var text = ""
+  replies.write_step(step, piece => text.add(piece))
+  text
 }

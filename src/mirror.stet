@@ -4,7 +4,7 @@
 import ./areas { Area }
 import ./cells { Cell, Name }
 import ./network { Freeze, Network }
-import ./proposals { Proposal, ProposalId }
+import ./proposals { Proposal, ProposalId, Proposals }
 import ./state { State }
 
 pub data Mirrored { cell: Cell, freeze: Freeze? }
@@ -12,11 +12,12 @@ pub data Mirrored { cell: Cell, freeze: Freeze? }
 pub type Event =
   | cell(Name, Mirrored)
   | cell_gone(Name)
-  | proposal(ProposalId, Proposal)
+  | proposal(ProposalId)
   | proposal_gone(ProposalId)
 
-// The events that bring a mirror up to a revision.
-pub data Step { revision: Int, events: List<Event> }
+// The events that bring a mirror up to a revision. A proposal can run to a thousand lines, so an
+// event only names one of `proposals`, which shares its rows with the store.
+pub data Step { revision: Int, events: List<Event>, proposals: Proposals }
 
 pub type Mirror {
   area: Area,
@@ -47,8 +48,9 @@ pub fn Mirror.catch_up(edit self, state: State) -> Step? {
 
   claim if result is some(step) {
     step.revision == state.revision
+      and identical(step.proposals, state.proposals)
       and lead_to(step.events, old @cells, @cells)
-      and lead_to_proposals(step.events, old @proposals, @proposals, state)
+      and lead_to_proposals(step.events, old @proposals, @proposals)
   } else {
     old @revision is not none and @cells == old @cells and @proposals == old @proposals
   }
@@ -63,7 +65,8 @@ pub fn Mirror.catch_up(edit self, state: State) -> Step? {
   var events = differences(@cells, cells)
   @cells = cells
   events.append(@update_proposals(state))
-  if is_first or not events.is_empty() { Step { revision: state.revision, events } } else { none }
+  if not is_first and events.is_empty() { return none }
+  Step { revision: state.revision, events, proposals: copy state.proposals }
 }
 
 // The cells are just those that affect the area, each as it is in the network.
@@ -84,7 +87,7 @@ spec fn lead_to(events: [Event], was: Map<Name, Mirrored>, now: Map<Name, Mirror
     match event {
       :cell(name, mirrored) => now.get(name) == mirrored
       :cell_gone(name) => not now.has(name)
-      :proposal(_, _) | :proposal_gone(_) => true
+      :proposal(_) | :proposal_gone(_) => true
     }
   }
 
@@ -110,23 +113,16 @@ spec fn concerns(proposal: Proposal, area: Area, cells: Map<Name, Mirrored>) -> 
 }
 
 // The same as `lead_to`, for proposals. One that a client has can't change (`State.rules`).
-spec fn lead_to_proposals(
-  events: [Event],
-  was: Set<ProposalId>,
-  now: Set<ProposalId>,
-  state: State,
-) -> Bool {
+spec fn lead_to_proposals(events: [Event], was: Set<ProposalId>, now: Set<ProposalId>) -> Bool {
   are_true = every event in events {
     match event {
-      :proposal(id, proposal) => now.has(id) and state.proposals.open.row(id) == proposal
+      :proposal(id) => now.has(id)
       :proposal_gone(id) => not now.has(id)
       :cell(_, _) | :cell_gone(_) => true
     }
   }
 
-  has_each_new = every id in now {
-    was.has(id) or (state.proposals.open.row(id) is some(it) and events.has(:proposal(id, it)))
-  }
+  has_each_new = every id in now { was.has(id) or events.has(:proposal(id)) }
 
   has_each_removal = every id in was { now.has(id) or events.has(:proposal_gone(id)) }
   are_true and has_each_new and has_each_removal
@@ -172,15 +168,15 @@ fn differences(was: Map<Name, Mirrored>, now: Map<Name, Mirrored>) -> List<Event
 }
 
 fn Mirror.update_proposals(edit self, state: State) -> List<Event> {
-  claim @shows_proposals(state) and lead_to_proposals(result, old @proposals, @proposals, state)
-  claim every event in result { event is :proposal(_, _) | :proposal_gone(_) }
+  claim @shows_proposals(state) and lead_to_proposals(result, old @proposals, @proposals)
+  claim every event in result { event is :proposal(_) | :proposal_gone(_) }
   claim identical(self, Mirror { ..old self, proposals: @proposals })
 
   var proposals = Set<ProposalId>(), events = List<Event>()
   for row in state.proposals.open.all() {
     id = row.key()
-    if not @is_concerned_by(row.value()) { continue }
-    if not @proposals.has(id) { events.push(:proposal(id, row.value())) }
+    if not row.read(proposal => @is_concerned_by(proposal)) { continue }
+    if not @proposals.has(id) { events.push(:proposal(id)) }
     proposals.add(id)
   }
 

@@ -1,13 +1,12 @@
 // At 0 dBm, two cells are neighbors if they're less than 200 m apart.
-import ./helpers { ask, state_after }
-import ./replies
+import ./helpers { ask, state_after, step_text }
 
 fn new_mirror() -> Mirror { Mirror(Area { west: -10, south: -10, east: 10, north: 10 }) }
 
 // Returns the lines of the next step, with a comma between each two.
 fn next_step(edit mirror: Mirror, state: State) -> Text {
   step = mirror.catch_up(state) else return "nothing"
-  replies.step(step).lines().join(", ")
+  step_text(step).lines().join(", ")
 }
 
 // Only a is in the area, and d is three hops from it.

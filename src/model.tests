@@ -3,9 +3,8 @@
 import random
 import ./areas { Area }
 import ./cells { Name }
-import ./helpers { ask }
+import ./helpers { ask, step_text }
 import ./mirror { Mirror }
-import ./replies
 import ./state { State }
 
 data Site { x: Int, y: Int, power: Int, channel: Int, identity: Int }
@@ -362,7 +361,7 @@ fn Viewer.check_step(edit self, state: State, model: Model) {
   next = @mirror.catch_up(state)
   expect (next is not none) == (@is_new or @view != expected)
   if next is some(step) {
-    text = replies.step(step)
+    text = step_text(step)
     lines = text.lines()
     expect lines.first() == "STEP {model.revision}" and lines.last() == "END"
     @view.apply(lines[1..lines.size - 1])

@@ -1,10 +1,12 @@
-// Writes what the server sends. Each function returns whole lines, with their endings.
+// Writes what the server sends. Each function gives whole lines, with their endings.
 import ./cells { Cell, Identity }
 import ./clashes { Clash }
 import ./mirror { Step }
 import ./network { Freeze }
 import ./proposals { Proposal, ProposalId }
 import ./refusal { Refusal }
+
+const piece_size = 64 << 10
 
 pub fn ok(revision: Int) -> Text { "OK {revision}\n" }
 
@@ -52,18 +54,26 @@ pub fn proposal(id: ProposalId, proposal: Proposal) -> Text {
   lines
 }
 
-pub fn step(step: Step) -> Text {
-  var lines = "STEP {step.revision}\n"
+// A step can run to megabytes, and a slow client takes long to read it. So it's written a piece at
+// a time, and only one piece is held.
+pub fn write_step<E>(step: Step, send: fn(Str) fails E) {
+  var piece = "STEP {step.revision}\n"
   for event in step.events {
-    lines.add(match event {
+    if piece.size >= piece_size {
+      send(piece)
+      piece.clear()
+    }
+
+    piece.add(match event {
       :cell(name, mirrored) => cell(name, mirrored.cell, mirrored.freeze)
       :cell_gone(name) => "GONE CELL {name}\n"
-      :proposal(id, opened) => proposal(id, opened)
+      :proposal(id) =>
+        proposal(id, step.proposals.open.get(id) else panic("a step only shows open proposals"))
       :proposal_gone(id) => "GONE PROPOSAL {id}\n"
     })
   }
 
-  lines + "END\n"
+  send(piece + "END\n")
 }
 
 fn clash_lines(found: [Clash]) -> Text {

@@ -26,7 +26,7 @@ const never_woken = tasks.Notify.new()
 
 pub const options: listener.Options = listener.Options {
   files_per_connection: 0,
-  memory_per_connection: 4 << 20,  // A mirror may hold every cell.
+  memory_per_connection: 5 << 20,  // A mirror and its step may each hold every cell.
   request_read_timeout: 30s,
   shutdown_timeout: 4s,
 }
@@ -97,11 +97,7 @@ fn read_request(edit connection: listener.Connection) -> List<u8> {
 // mixed with a reply, and a client that reads slowly holds up nobody else.
 fn read_while_mirroring(edit connection: listener.Connection, edit mirror: Mirror) -> List<u8> {
   loop {
-    started = Clock.monotonic()
-    next = mirror.catch_up(database.state())
-    work = Clock.monotonic() - started
-    if next is some(step) { connection.send(replies.step(step)) }
-
+    work = send_step(edit connection, edit mirror)
     connection.mark_idle()
     _ = connection.wait_for_input_or(never_woken, min(work * rest_per_work, max_rest), () => false)
 
@@ -112,6 +108,15 @@ fn read_while_mirroring(edit connection: listener.Connection, edit mirror: Mirro
 
     return connection.read_line_or(max_line_size, news.key, () => news.is_due()) else continue
   }
+}
+
+// Returns how long it took to work the step out. The step isn't kept while the mirror waits.
+fn send_step(edit connection: listener.Connection, edit mirror: Mirror) -> Duration {
+  started = Clock.monotonic()
+  next = mirror.catch_up(database.state())
+  work = Clock.monotonic() - started
+  if next is some(step) { replies.write_step(step, piece => connection.send(piece)) }
+  work
 }
 
 fn respond(engineer: Name, edit watched: Mirror?, line: [u8]) -> Text {
