@@ -35,6 +35,9 @@ pub fn handle_connection(edit connection: listener.Connection, tokens: config.To
   // Every request is run for the engineer who signed in on this connection.
   claim before respond(asker, _, _) { last sign_in returned name and name == asker }
 
+  // Nothing is read from the store before that, by a request or by any other code.
+  claim before saved_state.Database.state(_) { last sign_in returned some(_) }
+
   engineer = sign_in(edit connection, tokens) else return
   connection.send("OK {engineer}\n")
 
