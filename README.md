@@ -7,7 +7,7 @@ Each cell has a position, a power, a channel and an identity from 0 to 503. Cell
     stet build
     TOKENS=ann:replace-with-a-random-token tmp/main --listen 127.0.0.1:7000 --data data
 
-TOKENS has a `name:token` pair for each engineer, with commas between them. The network is saved in the `--data` folder. Connections aren't encrypted, so keep the port on a trusted network or behind a tunnel.
+TOKENS has a `name:token` pair for each engineer, with commas between them. A token has to be one word that fits on a `HELLO` line, or it can't be used to sign in. The network is saved in the `--data` folder. Connections aren't encrypted, so keep the port on a trusted network or behind a tunnel.
 
 Connect with any line client, such as `nc 127.0.0.1 7000`. Here a hub is moved between two cells that both have identity 7. The lines after `>` are the client's.
 
@@ -85,7 +85,7 @@ A mirror has the cells in its area, the outside cells within two hops of one, an
 | `hello`, `token`, `unknown`, `long`, `busy` | Not signed in, a wrong token, not a command, too long a line, or too many clients or wrong tokens. The connection is closed |
 | `down` | The change couldn't be confirmed. The connection is closed |
 
-A refused request changes nothing. But after `ERR down`, or no reply, a change may or may not have been saved, so look before you send it again.
+A refused request changes nothing. But after `ERR down`, or no reply, a change may have been saved, or may still be on its way to the disk, so look before you send it again.
 
 ## What's proved
 **Of every saved change,** including those of commands that are added later:
@@ -103,7 +103,7 @@ The second and third are also checked as each change is saved. The first and las
 - `ACCEPT` closes the proposal, and leaves the proposal's cell as proposed and each renumbered cell with its new identity. Nothing else changes, and each of those cells was still as the proposal found it.
 - If those cells are as it found them, none that it renumbers is frozen and there's room, `ACCEPT` is only refused for clashes that it really would leave.
 - `REMOVE`, `FREEZE`, `THAW` and `REJECT` succeed exactly when they should, and change just their own cell, freeze or proposal. A freeze ends only when its engineer thaws that cell.
-- A request runs only after its connection's token was found valid, and for that token's engineer. A command is one change to the store, and its `OK` or `HELD` is the reply that the store hands back once it has saved that change.
+- A request runs only after its connection's token was found valid, and for that token's engineer. A connection doesn't fetch the network before then. A command is one change to the store, and its `OK` or `HELD` is the reply that the store hands back once it has saved that change.
 
 **Of a mirror** that catches up with a revision:
 - It has exactly that revision's cells in its area and within two hops of one, with their freezes, and exactly the open proposals that concern them.
@@ -116,17 +116,19 @@ Three engineers' random requests, and two mirrors, are compared line by line wit
 - The table of reaches, how requests are parsed, how replies and steps are written, and `SHOW`.
 - The reason that a refusal gives, and that a proposal names every cell that's in a clash.
 - That a repair works, renumbers as few cells as possible, picks the numbers that NOTES.md says, and is found whenever freezes allow one and identities are plentiful. Whether it works is checked again at each `ACCEPT`.
+- That a refusal only blames a freeze if thawing leads to a repair, even where identities run out (src/crowded.tests).
 - The limit of 20 open proposals.
 
 The whole server is run on a simulated network and disk (src/main.tests), or for real, to cover:
 - That a connection's mirror catches up after each change, and that its step is sent whole.
 - Wrong and replaced tokens, that a token isn't sent back, logged or saved, and the time limits on clients.
 - Engineers acting at once, and that a confirmed change survives a crash or a power failure.
-- Size, and the limit of 10,000 cells. test/largest.py runs that many, a repair of 502 and 100 viewers. An edit then takes a few milliseconds, and a mirror follows within about half a second.
+- Size, and the limit of 10,000 cells. test/largest.py runs that many, a repair of 502 and 100 viewers. An edit then takes a few milliseconds, or up to about a quarter of a second if it has to wait for the mirrors, and a mirror follows within about half a second.
+- That no area costs much more to mirror than the whole network (test/mirror_cost.py), and that viewers of large proposals fit in memory (test/viewer_memory.py). Each needs up to 5 MB.
 
 ## The code
 - **cells**, **coverage** and **clashes** define a cell, overlap and a clash. Only **network** can change a cell.
 - **repair** searches for renumberings, and **proposals** holds them.
-- **areas** and **mirror** work out what each viewer is sent.
+- **areas** and **mirror** work out what each viewer is sent, and **groups** searches for overlaps for them.
 - **requests** parses a line, **commands** carries it out, and **replies** writes the answer or the **refusal**. **promises** defines the terms of the commands' claims.
 - **state** has what's saved, **talk** handles a connection, and **main** starts the server.

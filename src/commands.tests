@@ -138,6 +138,14 @@ test "a proposal is checked again when it's accepted, and stays open if it's ref
   expect ask(edit state, "ACCEPT 4") == "OK 7"
 }
 
+test "a repair is made as proposed, even if its clash has gone" {
+  var state = state_after(["ADD a 0 0 0 1 7", "ADD b 300 0 0 1 7", "ADD hub 150 900 0 1 0"])
+  expect ask(edit state, "MOVE hub 150 0").ends_with("RENUMBER b 1\nHELD 4")
+  expect ask(edit state, "REMOVE a") == "OK 5"
+  expect ask(edit state, "ACCEPT 4") == "OK 6"
+  expect ask(edit state, "SHOW b") == "CELL b 300 0 0 1 1\nNEIGHBOR hub 0\nOK 6"
+}
+
 test "a proposal to add a cell doesn't replace one that has taken its name" {
   var state = state_after(["ADD a 0 0 0 1 7"])
   expect ask(edit state, "ADD b 0 0 0 1 7").ends_with("HELD 2")

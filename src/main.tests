@@ -73,6 +73,14 @@ test "an engineer stays connected through a long silence" {
   })
 }
 
+test "a client has 30 seconds to finish a line" {
+  with_server(() => {
+    if each(false, true) { _ = send("bo", "WATCH 0 0 0 0") }
+    expect not write_bytes("bo", "SHO", 28s).is_closed()
+    expect write_bytes("bo", "", 4s).is_closed()
+  })
+}
+
 test "a command with a mistake is refused, and the connection carries on" {
   with_server(() => {
     expect send("ann", "MOVE a 1") == "ERR arguments"
