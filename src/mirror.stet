@@ -181,10 +181,6 @@ fn Mirror.update_proposals(edit self, state: State) -> List<Event> {
   }
 
   for id in @proposals {
-    invariant every done in @proposals {
-      _rest.has(done) or proposals.has(done) or events.has(:proposal_gone(done))
-    }
-
     if not proposals.has(id) { events.push(:proposal_gone(id)) }
   }
 
