@@ -24,5 +24,5 @@ pub data Cell { signal: Signal, identity: Identity }
 
 pub type NamedCell = (Name, Cell)
 
-// A change to one cell. `before` is none if the cell is new.
-pub data Update { name: Name, before: Cell?, after: Cell }
+// A change to one cell. `before` is none if the cell is new, and `after` if it's removed.
+pub data Update { name: Name, before: Cell?, after: Cell? }

@@ -23,7 +23,7 @@ pub fn run(edit state: State, engineer: Name, command: Command) -> Text {
   // Accepting a proposal does just what it says, to cells that are still as it found them.
   claim if succeeds and command is :accept(id) {
     (old state).proposals.open.row(id) is some(proposal)
-      and state.network.follows((old state).network, [proposal.request] + proposal.renumberings)
+      and state.network.follows((old state).network, proposal.edits + proposal.renumberings)
       and promises.only_closes(old state, state, id)
   }
 
@@ -36,7 +36,7 @@ pub fn run(edit state: State, engineer: Name, command: Command) -> Text {
   // If its cells are as it found them, and no freeze or limit is in its way, it's only refused for
   // clashes that it leaves.
   claim if command is :accept(id) and (old state).proposals.open.row(id) is some(proposal) {
-    updates = [proposal.request] + proposal.renumberings
+    updates = proposal.edits + proposal.renumberings
     if (old state).network.is_ready_for(updates) and (old state).network.has_room_for(updates) {
       succeeds
         or (fails :clash(found)
@@ -105,16 +105,24 @@ pub fn run(edit state: State, engineer: Name, command: Command) -> Text {
 
 // Makes the change, or holds it as a proposal if it would clash.
 fn change_cell(edit state: State, engineer: Name, name: Name, change: Change) -> Text {
-  request = update_for(state.network, name, change)
+  after = changed_cell(state.network, name, change)
+  request = Update { name, before: state.network.cells.get(name), after }
   var changed = copy state.network
   changed.apply([request]) catch :clash(found) {
-    proof promises.one_clash_is_enough(state.network, name, request.after, found)
+    proof promises.one_clash_is_enough(state.network, name, after, found)
     is_pinned = change is :add(_, _) | :set_identity(_)
     renumberings = repair.find(state.network, request, found, is_pinned) catch obstacle {
       fail Refusal.unrepairable(found, obstacle)
     }
 
-    proposal = Proposal { author: engineer, request, clashes: found, renumberings }
+    proposal = Proposal {
+      author: engineer,
+      is_batch: false,
+      edits: [request],
+      clashes: found,
+      renumberings,
+    }
+
     state.proposals.add(state.revision, proposal)
     return replies.proposal(state.revision, proposal) + replies.held(state.revision)
   }
@@ -123,24 +131,21 @@ fn change_cell(edit state: State, engineer: Name, name: Name, change: Change) ->
   replies.ok(state.revision)
 }
 
-fn update_for(network: Network, name: Name, change: Change) -> Update {
+fn changed_cell(network: Network, name: Name, change: Change) -> Cell {
   claim if succeeds {
-    result.name == name
-      and result.before == network.cells.row(name)
-      and promises.is_asked_for(change, result.before, result.after)
+    promises.is_asked_for(change, network.cells.row(name), result)
   }
 
   claim every cell: Cell {
     if promises.is_asked_for(change, network.cells.row(name), cell)
         and promises.is_allowed(network, name, cell) {
-      succeeds and promises.is_allowed(network, name, result.after)
+      succeeds and promises.is_allowed(network, name, result)
     }
   }
 
-  before = network.cells.get(name)
-  after = match change {
+  match change {
     :add(signal, wanted) => {
-      if before is not none { fail Refusal.exists(name) }
+      if network.cells.has(name) { fail Refusal.exists(name) }
       proof any_free_identity_fits(network, name)
       identity = wanted else repair.free_identity(network, signal) else fail Refusal.exhausted(name)
       Cell { signal, identity }
@@ -150,8 +155,6 @@ fn update_for(network: Network, name: Name, change: Change) -> Update {
     :set_channel(channel) => with_signal(network.cell(name), signal => Signal { ..signal, channel })
     :set_identity(identity) => Cell { ..network.cell(name), identity }
   }
-
-  Update { name, before, after }
 }
 
 // If a new cell fits with some identity, it fits with exactly those that aren't taken.

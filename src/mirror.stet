@@ -107,8 +107,11 @@ spec fn Mirror.shows_proposals(self, state: State) -> Bool {
 }
 
 spec fn concerns(proposal: Proposal, area: Area, cells: Map<Name, Mirrored>) -> Bool {
-  area.contains(proposal.request.after.signal)
-    or cells.has(proposal.request.name)
+  has_edited_cell = any update in proposal.edits {
+    (update.after is some(cell) and area.contains(cell.signal)) or cells.has(update.name)
+  }
+
+  has_edited_cell
     or any clash in proposal.clashes { cells.has(clash.first) or cells.has(clash.second) }
 }
 
@@ -192,7 +195,10 @@ fn Mirror.update_proposals(edit self, state: State) -> List<Event> {
 fn Mirror.is_concerned_by(self, proposal: Proposal) -> Bool {
   claim result == concerns(proposal, @area, @cells)
 
-  @area.contains(proposal.request.after.signal)
-    or @cells.has(proposal.request.name)
+  has_edited_cell = proposal.edits.any(update => {
+    (update.after is some(cell) and @area.contains(cell.signal)) or @cells.has(update.name)
+  })
+
+  has_edited_cell
     or proposal.clashes.any(clash => @cells.has(clash.first) or @cells.has(clash.second))
 }

@@ -54,8 +54,8 @@ pub fn Network.cell(self, name: Name) -> Cell { @cells.get(name) else fail Refus
 pub fn Network.list(self) -> List<NamedCell> { @cells.all().to_list() }
 
 // Makes the updates in order, as one change. It's refused if a cell isn't as its update expects, if
-// a frozen cell would be renumbered or if a clash would be left. If this fails, discard the
-// network.
+// a frozen cell would be renumbered or removed, or if a clash would be left. If this fails, discard
+// the network.
 pub fn Network.apply(edit self, updates: [Update]) {
   claim if succeeds and (old self).is_clash_free() { @is_clash_free() }
   claim if fails :clash(_) { not @is_clash_free() }
@@ -75,7 +75,7 @@ pub fn Network.apply(edit self, updates: [Update]) {
   for at, update in updates {
     invariant every done in updates[..at] { @is_clear_around(done.name) }
 
-    cell = @cells.get(update.name) else panic("each updated cell has just been stored")
+    cell = @cells.get(update.name) else continue
     found = clashes.around(all, update.name, cell)
     proof @fits_if_clear(update.name, cell)
     if not found.is_empty() { fail Refusal.clash(found) }
@@ -88,16 +88,19 @@ fn Network.put_all(edit self, updates: [Update]) {
   claim identical(@freezes, old @freezes)
   claim never fails :clash(_)
   claim if (old self).is_ready_for(updates) { succeeds }
-  claim @cells.size() <= (old @cells).size() + updates.count(update => update.before is none)
+  claim @cells.size() <= (old @cells).size() + growth(updates)
 
   for at, update in updates {
     invariant @follows(old self, updates[..at])
-    invariant @cells.size()
-      <= (old @cells).size() + updates[..at].count(update => update.before is none)
+    invariant @cells.size() <= (old @cells).size() + growth(updates[..at])
 
     if @cells.get(update.name) != update.before { fail Refusal.stale(update.name) }
-    if update.before?.identity != update.after.identity { @check_not_frozen(update.name) }
-    @cells.put(update.name, update.after)
+    if update.before?.identity != update.after?.identity { @check_not_frozen(update.name) }
+    if update.after is some(cell) {
+      @cells.put(update.name, cell)
+    } else {
+      @cells.remove(update.name)
+    }
   }
 }
 
@@ -116,11 +119,11 @@ pub spec fn Network.follows(self, was: Network, updates: [Update]) -> Bool {
   }
 }
 
-// No update renumbers a frozen cell, and each finds its cell as it expects.
+// No update renumbers or removes a frozen cell, and each finds its cell as it expects.
 pub spec fn Network.is_ready_for(self, updates: [Update]) -> Bool {
   every i, update in updates {
     is_first = every j in 0..i { updates[j].name != update.name }
-    (@freezes.row(update.name) is none or update.before?.identity == update.after.identity)
+    (@freezes.row(update.name) is none or update.before?.identity == update.after?.identity)
       and (not is_first or @cells.row(update.name) == update.before)
       and every j in 0..i {
         updates[j].name != update.name or updates[j].after == update.before
@@ -130,7 +133,11 @@ pub spec fn Network.is_ready_for(self, updates: [Update]) -> Bool {
 
 // The limit is README.md's, so that a slip in `max_cells` can't lower it.
 pub spec fn Network.has_room_for(self, updates: [Update]) -> Bool {
-  @cells.size() + updates.count(update => update.before is none) <= 10_000
+  @cells.size() + growth(updates) <= 10_000
+}
+
+spec fn growth(updates: [Update]) -> Int {
+  updates.count(update => update.before is none) - updates.count(update => update.after is none)
 }
 
 pub spec fn Network.keeps_frozen_identities(self, was: Network) -> Bool {

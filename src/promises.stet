@@ -57,39 +57,48 @@ pub spec fn is_held(was: State, now: State, engineer: Name, name: Name, change: 
 
   now.proposals.open.row(now.revision) is some(proposal)
     and proposal.author == engineer
-    and proposal.request.name == name
-    and proposal.request.before == was.network.cells.row(name)
-    and is_asked_for(change, was.network.cells.row(name), proposal.request.after)
-    and would_leave(was.network, name, proposal.request.after, proposal.clashes)
-    and is_fair_repair(was.network, proposal, change)
+    and not proposal.is_batch
+    and proposal.edits is [request]
+    and request.name == name
+    and request.before == was.network.cells.row(name)
+    and request.after is some(cell)
+    and is_asked_for(change, was.network.cells.row(name), cell)
+    and would_leave(was.network, name, cell, proposal.clashes)
+    and is_fair_repair(was.network, proposal, name, change)
     and identical(now.network, was.network)
     and others_are_kept
 }
 
 // The repair only renumbers, and not a frozen cell or one whose identity the engineer has just
 // given.
-spec fn is_fair_repair(network: Network, proposal: Proposal, change: Change) -> Bool {
-  only_renumber(proposal.renumberings, proposal.request) and every update in proposal.renumberings {
+spec fn is_fair_repair(network: Network, proposal: Proposal, name: Name, change: Change) -> Bool {
+  only_renumber(proposal.renumberings, proposal.edits) and every update in proposal.renumberings {
     network.freezes.row(update.name) is none
-      and not (update.name == proposal.request.name and change is :add(_, _) | :set_identity(_))
+      and not (update.name == name and change is :add(_, _) | :set_identity(_))
   }
 }
 
-// The network is as a reader of the proposal would expect. It has the cell on the PROPOSAL line,
-// and then each RENUMBER line's cell has that line's identity. Nothing else about any cell has
-// changed.
+// The network is as a reader of the proposal would expect. It has the cell on the PROPOSAL line, or
+// follows the EDIT and DROP lines, and then each RENUMBER line's cell has that line's identity.
+// Nothing else about any cell has changed.
 pub spec fn is_as_read(was: Network, now: Network, proposal: Proposal) -> Bool {
-  request = proposal.request
   are_renumbered = every update in proposal.renumberings {
-    cell_after(was, request.name, request.after, update.name) is some(cell)
-      and now.cells.row(update.name) == Cell { ..cell, identity: update.after.identity }
+    cell_after_all(was, proposal.edits, update.name) is some(cell)
+      and update.after is some(after)
+      and now.cells.row(update.name) == Cell { ..cell, identity: after.identity }
   }
 
   are_renumbered and every name: Name {
     if every update in proposal.renumberings { update.name != name } {
-      now.cells.row(name) == cell_after(was, request.name, request.after, name)
+      now.cells.row(name) == cell_after_all(was, proposal.edits, name)
     }
   }
+}
+
+// What would be under `name` after these updates.
+spec fn cell_after_all(network: Network, updates: [Update], name: Name) -> Cell? {
+  at = updates.find_last_where(update => update.name == name) else return network.cells.row(name)
+  updates[at].after
 }
 
 // ## Clashes

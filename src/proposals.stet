@@ -12,19 +12,35 @@ pub type ProposalId = Int
 // A proposal never changes, so its clashes are those at the time that it was made.
 pub data Proposal {
   author: Name,
-  request: Update,
+  is_batch: Bool,
+  edits: List<Update>,  // One for each cell that was named, in the order of their names.
   clashes: List<Clash>,
   renumberings: List<Update>,
 }
 
-pub fn Proposal.updates(self) -> List<Update> { [@request] + @renumberings }
+pub Proposal is store.Row {
+  version = 2
+
+  fn upgrade(take old: ProposalV1) -> Proposal {
+    ProposalV1 { author, request, clashes, renumberings } = take old
+    Proposal { author, is_batch: false, edits: [request], clashes, renumberings }
+  }
+}
+
+// A proposal as it was saved before there were batches.
+data ProposalV1 { author: Name, request: Update, clashes: List<Clash>, renumberings: List<Update> }
+
+pub ProposalV1 is store.Row
+
+pub fn Proposal.updates(self) -> List<Update> { @edits + @renumberings }
 
 // A RENUMBER line only shows a name and an identity. So a repair mustn't change anything else about
-// a cell, from how the edit leaves it, or name a cell twice.
-pub spec fn only_renumber(renumberings: [Update], request: Update) -> Bool {
+// a cell, from how the edits leave it, or name a cell twice.
+pub spec fn only_renumber(renumberings: [Update], edits: [Update]) -> Bool {
   every i, update in renumberings {
-    update.before?.signal == update.after.signal
-      and (update.name != request.name or update.before == request.after)
+    update.after is some(after)
+      and update.before?.signal == after.signal
+      and (every edited in edits { edited.name != update.name or edited.after == update.before })
       and every j in 0..i { renumberings[j].name != update.name }
   }
 }
@@ -46,7 +62,7 @@ pub fn Proposals.new() -> Proposals { Proposals {} }
 
 pub spec fn Proposals.are_as_shown(self) -> Bool {
   every id: ProposalId {
-    if @open.row(id) is some(proposal) { only_renumber(proposal.renumberings, proposal.request) }
+    if @open.row(id) is some(proposal) { only_renumber(proposal.renumberings, proposal.edits) }
   }
 }
 

@@ -11,7 +11,7 @@ import ./refusal { Obstacle }
 // `is_pinned`, the updated cell's own identity isn't one of them.
 pub fn find(network: Network, update: Update, found: [Clash], is_pinned: Bool) -> List<Update>
     fails Obstacle {
-  claim if succeeds { only_renumber(result, update) }
+  claim if succeeds { only_renumber(result, [update]) }
   claim if succeeds {
     every it in result { network.freezes.row(it.name) is none }
   }
@@ -21,8 +21,9 @@ pub fn find(network: Network, update: Update, found: [Clash], is_pinned: Bool) -
   }
 
   name = update.name
-  channel = channel_with(network, name, update.after)
-  neighbors = coverage.neighbors(channel, name, update.after)
+  cell = update.after else panic("a removal leaves no clash")
+  channel = channel_with(network, name, cell)
+  neighbors = coverage.neighbors(channel, name, cell)
   if neighbors.size >= identity_count { fail Obstacle.exhausted(name) }
 
   // It never takes more renumberings to change the edited cell than all of its rivals, and it
@@ -98,7 +99,7 @@ spec fn renumber_cells_of(updates: [Update], channel: [NamedCell]) -> Bool {
   every i, update in updates {
     update.before is some(cell)
       and channel.has((update.name, cell))
-      and update.after.signal == cell.signal
+      and update.after?.signal == cell.signal
       and every j in 0..i { updates[j].name != update.name }
   }
 }

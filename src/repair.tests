@@ -17,7 +17,9 @@ fn repair_of_move(setup: [Text], name: Name, x: Int, y: Int, is_pinned: Bool = f
   }
 
   expect network.apply([update] + renumberings) succeeds
-  renumberings.map(it => "{it.name} {it.before?.identity else -1}>{it.after.identity}").join(" ")
+  renumberings
+    .map(it => "{it.name} {it.before?.identity else -1}>{it.after?.identity else -1}")
+    .join(" ")
 }
 
 const pair: List<Text> = ["ADD a 0 0 0 1 7", "ADD b 900 0 0 1 7"]

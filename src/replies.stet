@@ -1,5 +1,5 @@
 // Writes what the server sends. Each function gives whole lines, with their endings.
-import ./cells { Cell, Identity }
+import ./cells { Cell, Identity, Update }
 import ./clashes { Clash }
 import ./mirror { Step }
 import ./network { Freeze }
@@ -44,14 +44,30 @@ fn settings(cell: Cell) -> Text {
 pub fn neighbor(name: Str, identity: Identity) -> Text { "NEIGHBOR {name} {identity}\n" }
 
 pub fn proposal(id: ProposalId, proposal: Proposal) -> Text {
-  request = proposal.request
-  var lines = "PROPOSAL {id} {proposal.author} {request.name} {settings(request.after)}\n"
+  var lines = "PROPOSAL {id} {proposal.author}"
+  if proposal.is_batch {
+    lines.add("\n")
+    for update in proposal.edits { lines.add(edit_line(update)) }
+  } else {
+    [Update { name, after: some(after), .. }] = proposal.edits else {
+      panic("only a batch can name several cells, or be held with a removal")
+    }
+
+    lines.add(" {name} {settings(after)}\n")
+  }
+
   lines.add(clash_lines(proposal.clashes))
   for update in proposal.renumberings {
-    lines.add("RENUMBER {update.name} {update.after.identity}\n")
+    after = update.after else panic("a repair only renumbers")
+    lines.add("RENUMBER {update.name} {after.identity}\n")
   }
 
   lines
+}
+
+fn edit_line(update: Update) -> Text {
+  after = update.after else return "DROP {update.name}\n"
+  "EDIT {update.name} {settings(after)}\n"
 }
 
 // A step can run to megabytes, and a slow client takes long to read it. So it's written a piece at
