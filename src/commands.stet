@@ -2,6 +2,7 @@
 // discarded if it's refused, so it doesn't have to undo its earlier edits.
 import ./cells { Cell, Name, Signal, Update }
 import ./coverage
+import ./edits
 import ./network { Freeze, Network }
 import ./promises
 import ./proposals { Proposal }
@@ -98,6 +99,7 @@ pub fn run(edit state: State, engineer: Name, command: Command) -> Text {
     :thaw(name) => state.network.thaw(name, engineer)
     :accept(id) => state.network.apply(state.proposals.close(id).updates())
     :reject(id) => _ = state.proposals.close(id)
+    :commit(batch) => state.network.apply(edits.ending_of(state.network, batch).updates)
   }
 
   replies.ok(state.revision)
@@ -105,7 +107,7 @@ pub fn run(edit state: State, engineer: Name, command: Command) -> Text {
 
 // Makes the change, or holds it as a proposal if it would clash.
 fn change_cell(edit state: State, engineer: Name, name: Name, change: Change) -> Text {
-  after = changed_cell(state.network, name, change)
+  after = edits.changed_cell(state.network, name, change)
   request = Update { name, before: state.network.cells.get(name), after }
   var changed = copy state.network
   changed.apply([request]) catch :clash(found) {
@@ -129,56 +131,6 @@ fn change_cell(edit state: State, engineer: Name, name: Name, change: Change) ->
 
   state.network = changed
   replies.ok(state.revision)
-}
-
-fn changed_cell(network: Network, name: Name, change: Change) -> Cell {
-  claim if succeeds {
-    promises.is_asked_for(change, network.cells.row(name), result)
-  }
-
-  claim every cell: Cell {
-    if promises.is_asked_for(change, network.cells.row(name), cell)
-        and promises.is_allowed(network, name, cell) {
-      succeeds and promises.is_allowed(network, name, result)
-    }
-  }
-
-  match change {
-    :add(signal, wanted) => {
-      if network.cells.has(name) { fail Refusal.exists(name) }
-      proof any_free_identity_fits(network, name)
-      identity = wanted else repair.free_identity(network, signal) else fail Refusal.exhausted(name)
-      Cell { signal, identity }
-    }
-    :move(x, y) => with_signal(network.cell(name), signal => Signal { ..signal, x, y })
-    :set_power(power) => with_signal(network.cell(name), signal => Signal { ..signal, power })
-    :set_channel(channel) => with_signal(network.cell(name), signal => Signal { ..signal, channel })
-    :set_identity(identity) => Cell { ..network.cell(name), identity }
-  }
-}
-
-// If a new cell fits with some identity, it fits with exactly those that aren't taken.
-proof fn any_free_identity_fits(network: Network, name: Name) {
-  require network.cells.row(name) is none
-  claim every cell: Cell {
-    if promises.leaves_no_clash(network, name, cell) {
-      not repair.is_taken(network, cell.signal, cell.identity)
-    }
-  }
-
-  claim every cell: Cell, other: Cell {
-    if promises.leaves_no_clash(network, name, cell)
-        and other.signal == cell.signal
-        and not repair.is_taken(network, other.signal, other.identity) {
-      promises.leaves_no_clash(network, name, other)
-    }
-  }
-
-  coverage.overlap_is_mutual()
-}
-
-fn with_signal(cell: Cell, adjust: fn(Signal) -> Signal) -> Cell {
-  Cell { ..cell, signal: adjust(cell.signal) }
 }
 
 pub fn show(state: State, name: Name) -> Text {

@@ -82,7 +82,9 @@ pub fn Network.apply(edit self, updates: [Update]) {
   }
 }
 
-fn Network.put_all(edit self, updates: [Update]) {
+// This checks neither for clashes nor for room, so other modules only use it to try edits on a
+// copy.
+pub fn Network.put_all(edit self, updates: [Update]) {
   claim if succeeds { @follows(old self, updates) }
   claim if succeeds { @keeps_frozen_identities(old self) }
   claim identical(@freezes, old @freezes)

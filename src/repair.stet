@@ -1,6 +1,6 @@
 // Searches for renumberings that would clear an edit's clashes. It isn't proved that they do,
 // because `Network.apply` checks that when they're accepted.
-import ./cells { Cell, Identity, Name, NamedCell, Signal, Update, identity_count }
+import ./cells { Cell, Channel, Identity, Name, NamedCell, Signal, Update, identity_count }
 import ./clashes { Clash, has_distinct_names }
 import ./coverage { disks_overlap, overlap }
 import ./network { Network }
@@ -69,7 +69,7 @@ pub fn free_identity(network: Network, signal: Signal) -> Identity? {
     }
   }
 
-  least_used(channel, taken)
+  least_used(channel, signal.channel, taken)
 }
 
 // A cell overlaps itself, so a neighbor that has the identity counts as its own hub.
@@ -124,43 +124,44 @@ fn renumber_from(
   }
 
   // A thaw ends someone's test, so a freeze is only blamed if the repair would work without it.
-  attempt = renumber(channel, losers)
-  if attempt is :renumbered(_) {
-    for name in losers {
-      if network.freezes.has(name) { return :blocked(:frozen(name)) }
-    }
+  renumberings = renumber(channel, losers) catch e { return :blocked(:exhausted(e.name)) }
+  for name in losers {
+    if network.freezes.has(name) { return :blocked(:frozen(name)) }
   }
 
-  attempt
+  :renumbered(renumberings)
 }
 
 // For each identity, whether it's in the set.
 type Identities = [Bool; identity_count]
 
-// Gives each loser in turn an identity that no cell within two hops has. It never goes back on a
-// choice, so when identities are nearly used up it can miss a numbering that exists.
-fn renumber(channel: [NamedCell], losers: Set<Name>) -> Attempt {
-  claim if result is :renumbered(updates) and has_distinct_names(channel) {
-    renumber_cells_of(updates, channel) and every update in updates { losers.has(update.name) }
+// Every identity is in use within two hops of this cell.
+pub data Exhausted { name: Name }
+
+// Gives each loser, in the order of `all`, an identity that no cell within two hops has. It never
+// goes back on a choice, so when identities are nearly used up it can miss a numbering that exists.
+pub fn renumber(all: [NamedCell], losers: Set<Name>) -> List<Update> {
+  claim if succeeds and has_distinct_names(all) {
+    renumber_cells_of(result, all) and every update in result { losers.has(update.name) }
   }
 
-  var settled = channel.filter(((name, _)) => not losers.has(name)).map(((_, cell)) => cell)
+  var settled = all.filter(((name, _)) => not losers.has(name)).map(((_, cell)) => cell)
 
   // The identities of the settled cells that overlap each cell. Losers share most of their
-  // neighbors, so this saves a scan of the channel for each pair of a loser and a neighbor.
+  // neighbors, so this saves a scan of the list for each pair of a loser and a neighbor.
   var heard_at = Map<Name, Identities>(), renumberings = List<Update>()
-  for at, (name, cell) in channel {
-    invariant if has_distinct_names(channel) { renumber_cells_of(renumberings, channel[..at]) }
+  for at, (name, cell) in all {
+    invariant if has_distinct_names(all) { renumber_cells_of(renumberings, all[..at]) }
 
     if not losers.has(name) { continue }
-    hubs = channel.filter(((_, hub)) => overlap(cell.signal, hub.signal))
+    hubs = all.filter(((_, hub)) => overlap(cell.signal, hub.signal))
     var taken: Identities = [false; identity_count]
     for (hub_name, hub) in hubs {
       heard = heard_at.get_or_insert_by(hub_name, () => identities_heard(settled, hub))
       for identity in 0..identity_count { taken[identity] = taken[identity] or heard[identity] }
     }
 
-    identity = least_used(settled, taken) else return :blocked(:exhausted(name))
+    identity = least_used(settled, cell.signal.channel, taken) else fail Exhausted { name }
     for (hub_name, _) in hubs { heard_at[hub_name][identity] = true }
 
     after = Cell { ..cell, identity }
@@ -168,7 +169,7 @@ fn renumber(channel: [NamedCell], losers: Set<Name>) -> Attempt {
     renumberings.push(Update { name, before: cell, after })
   }
 
-  :renumbered(renumberings)
+  renumberings
 }
 
 fn identities_heard(settled: [Cell], hub: Cell) -> Identities {
@@ -180,9 +181,9 @@ fn identities_heard(settled: [Cell], hub: Cell) -> Identities {
   heard
 }
 
-// Returns the free identity that the fewest cells have, which is the least likely to clash after
-// the next edit. On a tie, it's the lowest.
-fn least_used(settled: [Cell], taken: Identities) -> Identity? {
+// Returns the free identity that the fewest cells on the channel have, which is the least likely to
+// clash after the next edit. On a tie, it's the lowest.
+fn least_used(settled: [Cell], channel: Channel, taken: Identities) -> Identity? {
   claim if result is some(identity) {
     not taken[identity]
   } else {
@@ -190,7 +191,9 @@ fn least_used(settled: [Cell], taken: Identities) -> Identity? {
   }
 
   var counts = [0; identity_count]
-  for cell in settled { counts[cell.identity] += 1 }
+  for cell in settled {
+    if cell.signal.channel == channel { counts[cell.identity] += 1 }
+  }
 
   free = List.filled_by(identity_count, identity => Identity(identity)).filter(it => not taken[it])
   free.min_by(identity => counts[identity])

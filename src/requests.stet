@@ -14,6 +14,10 @@ pub type Command =
   | thaw(name: Name)
   | accept(ProposalId)
   | reject(ProposalId)
+  | commit(List<Edit>)
+
+// One of a batch's edits. With no change, it removes the cell.
+pub data Edit { name: Name, change: Change? }
 
 // What an engineer asks to have done to one cell.
 pub type Change =
