@@ -1,15 +1,21 @@
 // Runs requests on a plain State, with no server.
+import ./batches { Batch }
 import ./cells { Name }
 import ./commands
 import ./mirror { Step }
 import ./replies
-import ./requests
 import ./state { State }
 
-// Returns the reply without its last line ending. As in the server, a refusal changes nothing.
+// Returns the reply without its last line ending. As in the server, a refusal saves nothing.
 pub fn ask(edit state: State, line: Str, engineer: Name = "ann") -> Text {
+  var batch: Batch? = none
+  ask_in(edit state, edit batch, line, engineer)
+}
+
+// The same, on a connection that keeps its batch from one request to the next.
+pub fn ask_in(edit state: State, edit batch: Batch?, line: Str, engineer: Name = "ann") -> Text {
   var draft = copy state
-  reply = respond(edit draft, engineer, line) catch refusal {
+  reply = respond(edit draft, edit batch, engineer, line) catch refusal {
     return replies.refused(refusal).trim_end()
   }
 
@@ -17,12 +23,25 @@ pub fn ask(edit state: State, line: Str, engineer: Name = "ann") -> Text {
   reply.trim_end()
 }
 
-fn respond(edit state: State, engineer: Name, line: Str) -> Text {
-  match requests.parse(line) {
+fn respond(edit state: State, edit batch: Batch?, engineer: Name, line: Str) -> Text {
+  match batches.route(edit batch, line) {
     :show(name) => commands.show(state, name)
     :watch(_) | :unwatch => panic("only a connection can have a mirror")
-    :command(command) => commands.run(edit state, engineer, command)
+    :acknowledge => replies.ok(state.revision)
+    :queued(count) => replies.queued(count)
+    :run(command) => commands.run(edit state, engineer, command)
   }
+}
+
+// Sends BEGIN, the edits and COMMIT, and returns the last reply.
+pub fn commit(edit state: State, edits: [Text], engineer: Name = "ann") -> Text {
+  var batch: Batch? = none
+  expect ask_in(edit state, edit batch, "BEGIN", engineer) == "OK {state.revision}"
+  for at, line in edits {
+    expect ask_in(edit state, edit batch, line, engineer) == "OK queued {at + 1}"
+  }
+
+  ask_in(edit state, edit batch, "COMMIT", engineer)
 }
 
 // Returns the State after these requests, which all have to be accepted.

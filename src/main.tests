@@ -280,6 +280,60 @@ test "a viewer who stops reading holds up nobody, and then catches up" {
   })
 }
 
+// ## Batches
+
+test "a row of cells slides as one step, and nobody sees it before the COMMIT" {
+  with_server(() => {
+    _ = send("ann", List.filled_by(12, i => "ADD k{i} {150 * i} 0 0 1 {i % 3}").join("\n"))
+    _ = send("bo", "WATCH 0 0 3000 0")
+    expect send("ann", "BEGIN") == "OK 12"
+    for i in 0..12 {
+      expect send("ann", "MOVE k{i} {150 * i + 450} 0") == "OK queued {i + 1}"
+    }
+
+    expect send("ann", "SHOW k0").starts_with("CELL k0 0 0 ")
+    expect receive("bo") == ""
+    expect send("ann", "COMMIT") == "OK 13"
+    moved = List.filled_by(12, i => "CELL k{i} {150 * i + 450} 0 0 1 {i % 3}").sorted()
+    expect receive("bo") == "STEP 13\n{moved.join("\n")}\nEND"
+  })
+}
+
+test "a batch is tried on the network as it is at the COMMIT" {
+  with_server(() => {
+    expect send("ann", "ADD a 0 0 0 1 1\nADD b 100 0 0 1 2") == "OK 1\nOK 2"
+    expect send("ann", "BEGIN\nMOVE a 50 50") == "OK 2\nOK queued 1"
+    expect send("bo", "POWER a 3") == "OK 3"
+    expect send("ann", "COMMIT") == "OK 4"
+    expect send("ann", "SHOW a").starts_with("CELL a 50 50 3 1 1\n")
+
+    expect send("ann", "BEGIN\nMOVE a 0 0\nMOVE b 0 0") == "OK 4\nOK queued 1\nOK queued 2"
+    expect send("bo", "REMOVE b") == "OK 5"
+    expect send("ann", "COMMIT") == "ERR missing b"
+    expect send("ann", "SHOW a\nCANCEL") == "CELL a 50 50 3 1 1\nOK 5\nERR nobatch"
+  })
+}
+
+test "a batch belongs to its connection, and is dropped with it" {
+  with_server(() => {
+    expect send("ann", "BEGIN\nADD a 0 0 0 1 7") == "OK 0\nOK queued 1"
+    expect send("second", "HELLO {token_of("ann")}\nCOMMIT") == "OK ann\nERR nobatch"
+    close("ann")
+    sign_in("ann")
+    expect send("ann", "COMMIT\nSHOW a") == "ERR nobatch\nERR missing a"
+  })
+}
+
+test "a mirror works inside a batch, and shows only what's saved" {
+  with_server(() => {
+    expect send("ann", "BEGIN\nADD a 0 0 0 1 7") == "OK 0\nOK queued 1"
+    expect send("ann", "WATCH 0 0 0 0") == "OK 0\nSTEP 0\nEND"
+    expect send("bo", "ADD b 0 0 0 1 8") == "OK 1"
+    expect receive("ann") == "STEP 1\nCELL b 0 0 0 1 8\nEND"
+    expect send("ann", "UNWATCH\nCOMMIT") == "OK 1\nOK 2"
+  })
+}
+
 // ## Races and failures
 
 // Sends the two requests at once, and returns the last line of Ann's reply and of Bo's.

@@ -1,7 +1,7 @@
 import ./cells { Name }
 import ./clashes { Clash }
 
-// Why a request was refused. A refused request changes nothing.
+// Why a request was refused. A refused request changes nothing that's saved.
 pub type Refusal =
   | unknown  // The line isn't a command.
   | arguments  // The command has the wrong number of arguments.
@@ -16,6 +16,11 @@ pub type Refusal =
   | unrepairable(List<Clash>, Obstacle)  // The edit would too, and no repair was found.
   | closed(Int)  // No open proposal has this id.
   | stale(Name)  // This cell has changed since the proposal was made.
+  | batch  // The request isn't allowed inside a batch.
+  | no_batch  // There's no batch to commit or cancel.
+  | large  // The batch has no room for another edit.
+  | spoiled  // One of the batch's requests was refused.
+  | empty  // The batch has no edits.
 
 // Why no repair was found for a clash.
 pub type Obstacle =

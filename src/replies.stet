@@ -10,6 +10,8 @@ const piece_size = 64 << 10
 
 pub fn ok(revision: Int) -> Text { "OK {revision}\n" }
 
+pub fn queued(count: Int) -> Text { "OK queued {count}\n" }
+
 pub fn held(id: ProposalId) -> Text { "HELD {id}\n" }
 
 pub fn refused(refusal: Refusal) -> Text {
@@ -28,6 +30,11 @@ pub fn refused(refusal: Refusal) -> Text {
     :unrepairable(found, :exhausted(name)) => clash_lines(found) + "ERR exhausted {name}\n"
     :closed(id) => "ERR closed {id}\n"
     :stale(name) => "ERR stale {name}\n"
+    :batch => "ERR batch\n"
+    :no_batch => "ERR nobatch\n"
+    :large => "ERR large\n"
+    :spoiled => "ERR spoiled\n"
+    :empty => "ERR empty\n"
   }
 }
 

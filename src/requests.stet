@@ -4,7 +4,7 @@ import ./cells { Channel, Coordinate, Identity, Name, Power, Signal }
 import ./proposals { ProposalId }
 import ./refusal { Refusal }
 
-pub type Request = show(Name) | watch(Area) | unwatch | command(Command)
+pub type Request = show(Name) | watch(Area) | unwatch | command(Command) | begin | commit | cancel
 
 // The requests that change the stored data.
 pub type Command =
@@ -14,7 +14,7 @@ pub type Command =
   | thaw(name: Name)
   | accept(ProposalId)
   | reject(ProposalId)
-  | commit(List<Edit>)
+  | commit(List<Edit>)  // This isn't parsed from one line, but collected by a batch.
 
 // One of a batch's edits. With no change, it removes the cell.
 pub data Edit { name: Name, change: Change? }
@@ -29,7 +29,7 @@ pub type Change =
 
 const verbs: List<Text> = [
   "SHOW", "WATCH", "UNWATCH", "ADD", "MOVE", "POWER", "TUNE", "NUMBER", "REMOVE", "FREEZE", "THAW",
-  "ACCEPT", "REJECT",
+  "ACCEPT", "REJECT", "BEGIN", "COMMIT", "CANCEL",
 ]
 
 pub fn parse(line: [u8]) -> Request {
@@ -51,9 +51,17 @@ pub fn parse(line: [u8]) -> Request {
     ["THAW", name] => :command(:thaw(parse_name(name)))
     ["ACCEPT", id] => :command(:accept(parse_number(id, "proposal")))
     ["REJECT", id] => :command(:reject(parse_number(id, "proposal")))
+    ["BEGIN"] => :begin
+    ["COMMIT"] => :commit
+    ["CANCEL"] => :cancel
     [verb, ..] if verbs.has(verb) => fail Refusal.arguments
     else => fail Refusal.unknown
   }
+}
+
+// Whether the line is meant as a request that changes nothing, even if its arguments are wrong.
+pub fn only_reads(line: [u8]) -> Bool {
+  line.utf8()?.words().first() is some("SHOW" | "WATCH" | "UNWATCH")
 }
 
 fn change_to(name: Str, change: Change) -> Request { :command(:change(parse_name(name), change)) }

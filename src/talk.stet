@@ -8,12 +8,12 @@ import server/config
 import server/listener
 import server/rules
 import server/saved_state
+import ./batches { Batch }
 import ./cells { Name }
 import ./commands
 import ./mirror { Mirror }
 import ./refusal { Refusal }
 import ./replies
-import ./requests
 import ./state { State, database }
 
 const max_line_size = 1_024
@@ -33,7 +33,7 @@ pub const options: listener.Options = listener.Options {
 
 pub fn handle_connection(edit connection: listener.Connection, tokens: config.Tokens) {
   // Every request is run for the engineer who signed in on this connection.
-  claim before respond(asker, _, _) { last sign_in returned name and name == asker }
+  claim before respond(asker, _, _, _) { last sign_in returned name and name == asker }
 
   // Nothing is read from the store before that, by a request or by any other code.
   claim before saved_state.Database.state(_) { last sign_in returned some(_) }
@@ -43,7 +43,7 @@ pub fn handle_connection(edit connection: listener.Connection, tokens: config.To
 
   // An engineer may be silent for hours. TCP keepalive drops a dead connection.
   connection.idle_timeout = forever
-  var watched: Mirror? = none
+  var watched: Mirror? = none, batch: Batch? = none
   loop {
     line = if edit watched is some(mirror) {
       read_while_mirroring(edit connection, edit mirror)
@@ -51,7 +51,7 @@ pub fn handle_connection(edit connection: listener.Connection, tokens: config.To
       read_request(edit connection)
     }
 
-    reply = respond(engineer, edit watched, line) catch e {
+    reply = respond(engineer, edit watched, edit batch, line) catch e {
       match e {
         // The client may be speaking another protocol, so its later lines mustn't run as commands.
         Refusal(:unknown) => return connection.send(replies.refused(:unknown))
@@ -122,21 +122,21 @@ fn send_step(edit connection: listener.Connection, edit mirror: Mirror) -> Durat
   work
 }
 
-fn respond(engineer: Name, edit watched: Mirror?, line: [u8]) -> Text {
+fn respond(engineer: Name, edit watched: Mirror?, edit batch: Batch?, line: [u8]) -> Text {
   claim before commands.run(_, asker, command) {
-    asker == engineer and requests.parse(line) returns :command(parsed) and parsed == command
+    asker == engineer and batches.is_called_for(old batch, line, command)
   }
 
   // Only a command saves anything, and it's one change.
-  claim before saved_state.Database.change(_, _, _) { requests.parse(line) returns :command(_) }
+  claim before saved_state.Database.change(_, _, _) { batches.calls_for_change(old batch, line) }
   claim saved_state.Database.change.calls.size <= 1
 
   // A command's reply is the one that the store gives back once it has saved the change.
-  claim if succeeds and requests.parse(line) returns :command(_) {
+  claim if succeeds and batches.calls_for_change(old batch, line) {
     any saved_state.Database<State>.change<Text>(_, _) returned reply { reply == result }
   }
 
-  match requests.parse(line) {
+  match batches.route(edit batch, line) {
     :show(name) => commands.show(database.state(), name)
     :watch(area) => {
       watched = Mirror(area)
@@ -146,7 +146,9 @@ fn respond(engineer: Name, edit watched: Mirror?, line: [u8]) -> Text {
       watched = none
       replies.ok(database.state().revision)
     }
-    :command(command) =>
+    :acknowledge => replies.ok(database.state().revision)
+    :queued(count) => replies.queued(count)
+    :run(command) =>
       database.change(rules.no_caller(), (state, _) => commands.run(edit state, engineer, command))
   }
 }

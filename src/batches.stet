@@ -1,0 +1,77 @@
+// Collects one connection's edits from BEGIN to COMMIT. Nothing here reads or changes the network.
+import ./areas { Area }
+import ./cells { Name }
+import ./refusal { Refusal }
+import ./requests { Command, Edit, Request }
+
+const max_edits = 1_000
+
+pub type Batch { pub readonly edits: List<Edit> = [], pub readonly is_spoiled: Bool = false }
+
+// What's left for the connection to do about a line.
+pub type Action =
+  | show(Name)
+  | watch(Area)
+  | unwatch
+  | run(Command)
+  | acknowledge  // A batch was opened or dropped.
+  | queued(Int)  // The batch now has this many edits.
+
+// A line saves a change if it's a command outside a batch, or commits one that's fit to run.
+pub spec fn calls_for_change(batch: Batch?, line: [u8]) -> Bool {
+  open = batch else return requests.parse(line) returns :command(_)
+  requests.parse(line) returns :commit and not open.is_spoiled and not open.edits.is_empty()
+}
+
+// That change is the line's own command, or else all of the batch's edits.
+pub spec fn is_called_for(batch: Batch?, line: [u8], command: Command) -> Bool {
+  open = batch else return requests.parse(line) returns :command(parsed) and parsed == command
+  calls_for_change(batch, line) and command is :commit(edits) and edits == open.edits
+}
+
+// `batch` is none if the connection has no batch open.
+pub fn route(edit batch: Batch?, line: [u8]) -> Action {
+  route_request(edit batch, requests.parse(line)) catch refusal {
+    if edit batch is some(open) and not requests.only_reads(line) { open.is_spoiled = true }
+    fail refusal
+  }
+}
+
+fn route_request(edit batch: Batch?, request: Request) -> Action {
+  match request {
+    :show(name) => :show(name)
+    :watch(area) => :watch(area)
+    :unwatch => :unwatch
+    :command(command) => {
+      edit open = batch else return :run(command)
+      open.queue(command)
+      :queued(open.edits.size)
+    }
+    :begin => {
+      if batch is not none { fail Refusal.batch }
+      batch = Batch {}
+      :acknowledge
+    }
+    :cancel => {
+      if batch.take() is none { fail Refusal.no_batch }
+      :acknowledge
+    }
+    :commit => {
+      ended = batch.take() else fail Refusal.no_batch
+      if ended.is_spoiled { fail Refusal.spoiled }
+      if ended.edits.is_empty() { fail Refusal.empty }
+      :run(:commit(ended.edits))
+    }
+  }
+}
+
+fn Batch.queue(edit self, command: Command) {
+  next = match command {
+    :change(name, change) => Edit { name, change }
+    :remove(name) => Edit { name, change: none }
+    :freeze(_, _) | :thaw(_) | :accept(_) | :reject(_) | :commit(_) => fail Refusal.batch
+  }
+
+  if @edits.size >= max_edits { fail Refusal.large }
+  @edits.push(next)
+}
