@@ -1,5 +1,5 @@
-// Finds the identity clashes that a cell is part of.
-import ./cells { Cell, Identity, Name, NamedCell }
+// Finds the identity clashes that a cell, or a set of cells, is part of.
+import ./cells { Cell, Identity, Name, NamedCell, identity_count }
 import ./coverage { disks_overlap, overlap }
 
 // Two cells that have the same identity. They're neighbors, or else both are neighbors of `via`.
@@ -112,6 +112,36 @@ fn between_neighbors(name: Name, neighbors: [NamedCell]) -> List<Clash> {
     if neighbors[..at].first_where(((_, twin)) => twin.identity == its.identity)
         is some((first, _)) {
       found.push(Clash { identity: its.identity, first, second, via: name })
+    }
+  }
+
+  found
+}
+
+// Returns clashes between `members` that both overlap one of `hubs`. They name every member that
+// has such a clash. But a pair is left out if others already link its cells, so there are fewer
+// clashes than members, where a thousand cells could make half a million pairs.
+pub fn among(members: [NamedCell], hubs: [NamedCell]) -> List<Clash> {
+  var found = List<Clash>()
+  var labels = List.filled_by(members.size, at => at)  // Members that are linked have the same one.
+  for (hub_name, hub) in hubs {
+    var first_with: [Int?; identity_count] = [none; identity_count]
+    for at, (second, its) in members {
+      if not overlap(hub.signal, its.signal) { continue }
+      twin_at = first_with[its.identity] else {
+        first_with[its.identity] = at
+        continue
+      }
+
+      (kept, merged) = (labels[twin_at], labels[at])
+      if kept == merged { continue }
+      for edit label in labels {
+        if label == merged { label = kept }
+      }
+
+      (first, twin) = members[twin_at]
+      via: Name? = if overlap(twin.signal, its.signal) { none } else { hub_name }
+      found.push(Clash { identity: its.identity, first, second, via })
     }
   }
 

@@ -1,5 +1,6 @@
 // Carries out requests, and returns their replies. A command edits a draft of the State, which is
 // discarded if it's refused, so it doesn't have to undo its earlier edits.
+import ./batch_repair
 import ./cells { Cell, Name, Signal, Update }
 import ./coverage
 import ./edits
@@ -9,7 +10,7 @@ import ./proposals { Proposal }
 import ./refusal { Refusal }
 import ./repair
 import ./replies
-import ./requests { Change, Command }
+import ./requests { Change, Command, Edit }
 import ./state { State }
 
 pub fn run(edit state: State, engineer: Name, command: Command) -> Text {
@@ -89,7 +90,9 @@ pub fn run(edit state: State, engineer: Name, command: Command) -> Text {
       and identical(state.network, (old state).network)
   }
 
-  claim if succeeds and command is not :change(_, _) { result == "OK {state.revision}\n" }
+  claim if succeeds and command is not :change(_, _) | :commit(_) {
+    result == "OK {state.revision}\n"
+  }
 
   state.revision += 1
   match command {
@@ -99,7 +102,7 @@ pub fn run(edit state: State, engineer: Name, command: Command) -> Text {
     :thaw(name) => state.network.thaw(name, engineer)
     :accept(id) => state.network.apply(state.proposals.close(id).updates())
     :reject(id) => _ = state.proposals.close(id)
-    :commit(batch) => state.network.apply(edits.ending_of(state.network, batch).updates)
+    :commit(batch) => return commit(edit state, engineer, batch)
   }
 
   replies.ok(state.revision)
@@ -125,12 +128,37 @@ fn change_cell(edit state: State, engineer: Name, name: Name, change: Change) ->
       renumberings,
     }
 
-    state.proposals.add(state.revision, proposal)
-    return replies.proposal(state.revision, proposal) + replies.held(state.revision)
+    return hold(edit state, proposal)
   }
 
   state.network = changed
   replies.ok(state.revision)
+}
+
+// Makes all of the edits, or holds them as one proposal if their end state would clash.
+fn commit(edit state: State, engineer: Name, batch: [Edit]) -> Text {
+  ending = edits.ending_of(state.network, batch)
+  var changed = copy state.network
+  changed.apply(ending.updates) catch :clash(_) {
+    found = batch_repair.find(changed, ending)
+    proposal = Proposal {
+      author: engineer,
+      is_batch: true,
+      edits: ending.updates,
+      clashes: found.clashes,
+      renumberings: found.renumberings,
+    }
+
+    return hold(edit state, proposal)
+  }
+
+  state.network = changed
+  replies.ok(state.revision)
+}
+
+fn hold(edit state: State, proposal: Proposal) -> Text {
+  state.proposals.add(state.revision, proposal)
+  replies.proposal(state.revision, proposal) + replies.held(state.revision)
 }
 
 pub fn show(state: State, name: Name) -> Text {

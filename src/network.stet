@@ -54,8 +54,8 @@ pub fn Network.cell(self, name: Name) -> Cell { @cells.get(name) else fail Refus
 pub fn Network.list(self) -> List<NamedCell> { @cells.all().to_list() }
 
 // Makes the updates in order, as one change. It's refused if a cell isn't as its update expects, if
-// a frozen cell would be renumbered or removed, or if a clash would be left. If this fails, discard
-// the network.
+// a frozen cell would be renumbered or removed, or if a clash would be left. If this fails, the
+// network mustn't be saved.
 pub fn Network.apply(edit self, updates: [Update]) {
   claim if succeeds and (old self).is_clash_free() { @is_clash_free() }
   claim if fails :clash(_) { not @is_clash_free() }

@@ -1,4 +1,4 @@
-// Edits that are held back because they would clash, each with its repair.
+// Edits and batches that are held back because they would clash, each with its repair.
 import server/store
 import ./cells { Name, Update }
 import ./clashes { Clash }

@@ -133,7 +133,7 @@ fn renumber_from(
 }
 
 // For each identity, whether it's in the set.
-type Identities = [Bool; identity_count]
+pub type Identities = [Bool; identity_count]
 
 // Every identity is in use within two hops of this cell.
 pub data Exhausted { name: Name }
