@@ -1,9 +1,10 @@
 // Runs random requests against the real code and against a slow model. The model is written from
-// SPEC.md and README.md, calls none of the real code, and only sees the lines that a client would.
+// SPEC.md, NOTES.md and README.md, calls none of the real code, and only sees the lines that a
+// client would.
 import random
 import ./areas { Area }
 import ./cells { Name }
-import ./helpers { ask, step_text }
+import ./helpers { ask, commit, step_text }
 import ./mirror { Mirror }
 import ./state { State }
 
@@ -15,11 +16,11 @@ data Hold { engineer: Text, test_name: Text }
 
 data Offer {
   author: Text,
-  name: Text,
+  named: List<Text>,              // The cells that its edits name.
   lines: List<Text>,              // As its author was sent them.
   clashing: List<Text>,           // The cells that are in its clashes.
   expected: List<(Text, Site?)>,  // What it expects to find under each name that it changes.
-  changed: Sites,                 // What it leaves there.
+  changed: Map<Text, Site?>,      // What it leaves there.
 }
 
 type Model {
@@ -155,7 +156,7 @@ fn Model.check_edit(edit self, engineer: Str, name: Str, site: Site, is_pinned: 
   @revision += 1
   var offer = Offer {
     author: engineer,
-    name,
+    named: [name],
     lines: ["PROPOSAL {@revision} {engineer} {name} {site.settings()}"],
     clashing,
     expected: [(name, @sites.get(name))],
@@ -173,22 +174,28 @@ fn Model.check_edit(edit self, engineer: Str, name: Str, site: Site, is_pinned: 
     offer.changed[loser] = sites[loser]
   }
 
-  expect reply == "{offer.lines.join("\n")}\nHELD {@revision}"
   expect clashing_pairs(sites).is_empty()
+  @check_held(offer, reply)
+}
+
+fn Model.check_held(edit self, offer: Offer, reply: Str) {
+  expect reply == "{offer.lines.join("\n")}\nHELD {@revision}"
   @offers[@revision] = offer
-  own = @offers.keys().filter(id => @offers[id].author == engineer).sorted()
+  own = @offers.keys().filter(id => @offers[id].author == offer.author).sorted()
   if own.size > 20 { @offers.swap_remove(own[0]) }
 }
 
 fn Model.check_accept(edit self, id: Int, reply: Str) {
   offer = copy @offers.get(id) else return check_refused(reply, "closed {id}")
   var sites = copy @sites, obstacles = List<Text>()
-  for name, site in offer.changed { sites[name] = site }
+  for name, site in offer.changed {
+    if site is some(it) { sites[name] = it } else { sites.swap_remove(name) }
+  }
 
   for (name, expected) in offer.expected {
     if @sites.get(name) != expected {
       obstacles.push("ERR stale {name}")
-    } else if @frozen.has(name) and sites[name].identity != @sites[name].identity {
+    } else if @frozen.has(name) and sites.get(name)?.identity != @sites[name].identity {
       obstacles.push("ERR frozen {name}")
     }
   }
@@ -235,6 +242,121 @@ fn Model.check_show(self, name: Str, reply: Str) {
   neighbors = @sites.keys().sorted().filter(other => are_neighbors(@sites, name, other))
   lines = neighbors.map(other => "NEIGHBOR {other} {@sites[other].identity}")
   expect reply == ([@cell_line(name)] + lines + ["OK {@revision}"]).join("\n")
+}
+
+// ## What a batch should do
+
+const no_identity = -1
+
+// The network partway through a batch.
+type Trial {
+  sites: Sites,
+  named: Set<Text> = Set(),
+  given: Set<Text> = Set(),
+  added: List<Text> = [],  // In the order that they were added.
+  refusal: Text? = none,   // The first.
+}
+
+fn number(word: Str) -> Int { word.to_int() else panic("not a number: {word}") }
+
+fn Trial.make(edit self, line: Str, frozen: [Text]) {
+  if @refusal is not none { return }
+  words = line.words().list()
+  (verb, name, values) = (words[0], words[1], words[2..].map(word => number(word)))
+  @named.add(name)
+  if @sites.has(name) == (verb == "ADD") {
+    @refusal = if verb == "ADD" { "exists {name}" } else { "missing {name}" }
+    return
+  }
+
+  identity_before = @sites.get(name)?.identity
+  match (verb, values[..]) {
+    ("ADD", [x, y, power, channel, ..]) => {
+      @sites[name] = Site { x, y, power, channel, identity: values.get(4) else no_identity }
+      @added.push(name)
+    }
+    ("MOVE", [x, y]) => @sites[name] = Site { ..@sites[name], x, y }
+    ("POWER", [power]) => @sites[name].power = power
+    ("TUNE", [channel]) => @sites[name].channel = channel
+    ("NUMBER", [identity]) => @sites[name].identity = identity
+    ("REMOVE", []) => {
+      @sites.swap_remove(name)
+      @given.swap_remove(name)
+      @added.retain(other => other != name)
+    }
+    else => panic("not an edit: {line}")
+  }
+
+  if verb == "NUMBER" or values.size == 5 { @given.add(name) }
+  if frozen.has(name) and @sites.get(name)?.identity != identity_before {
+    @refusal = "frozen {name}"
+  }
+}
+
+fn Model.check_commit(edit self, engineer: Str, trial: Trial, reply: Str) {
+  if trial.refusal is some(reason) { return check_refused(reply, reason) }
+
+  var sites = copy trial.sites
+  for name in trial.added {
+    if sites[name].identity == no_identity {
+      sites[name].identity = lowest_unused(sites, sites[name].channel)
+    }
+  }
+
+  pairs = clashing_pairs(sites)
+  if pairs.is_empty() {
+    @check_saved(reply)
+    @sites = sites
+    return
+  }
+
+  clash_lines = reply.lines().filter(line => line.starts_with("CLASH "))
+  clashing = check_clash_lines(sites, clash_lines)
+  expect pairs.all(((a, b)) => clashing.has(a) and clashing.has(b))
+  expect Set.of(clashing.chunks(2).map(pair => pair.sorted())).size == clash_lines.size
+
+  fixed = trial.given.union(Set.of(@frozen.keys()))
+  stuck = pairs.filter(((a, b)) => fixed.has(a) and fixed.has(b))
+  if not stuck.is_empty() {
+    blamed = stuck.flat_map(((a, b)) => [a, b]).filter(cell => not trial.given.has(cell))
+    reasons: List<Text> = if stuck.any(((a, b)) => trial.given.has(a) and trial.given.has(b)) {
+      ["clash"]
+    } else {
+      blamed.map(cell => "frozen {cell}")
+    }
+
+    expect reasons.any(reason => reply == "{clash_lines.join("\n")}\nERR {reason}")
+    return
+  }
+
+  @revision += 1
+  named = trial.named.keys().sorted()
+  var lines: List<Text> = ["PROPOSAL {@revision} {engineer}"]
+  for name in named {
+    lines.push(if sites.has(name) { "EDIT {name} {sites[name].settings()}" } else { "DROP {name}" })
+  }
+
+  for line in clash_lines { lines.push(line) }
+
+  unnamed = sites.keys().sorted().filter(name => not named.has(name))
+  var kept = fixed.keys(), losers = List<Text>()
+  for name in (unnamed + named).filter(name => sites.has(name) and not fixed.has(name)) {
+    if kept.any(other => pairs.has((name, other)) or pairs.has((other, name))) {
+      losers.push(name)
+    } else {
+      kept.push(name)
+    }
+  }
+
+  for loser in losers {
+    sites[loser].identity = lowest_unused(sites, sites[loser].channel)
+    lines.push("RENUMBER {loser} {sites[loser].identity}")
+  }
+
+  expect clashing_pairs(sites).is_empty()
+  expected = (named + losers).map(name => (name, @sites.get(name)))
+  changed = Map.of(named + losers, name => (name, sites.get(name)))
+  @check_held(Offer { author: engineer, named, lines, clashing, expected, changed }, reply)
 }
 
 // ## Random requests
@@ -302,6 +424,32 @@ fn Model.try_random_request(edit self, edit state: State, edit rng: random.Rng, 
   if @sites.has(name) { @check_show(name, ask(edit state, "SHOW {name}", engineer)) }
 }
 
+// Most edits suit the cell as the earlier ones leave it, or few batches would get to their end.
+fn Model.try_random_batch(edit self, edit state: State, edit rng: random.Rng, lowest_power: Int) {
+  var trial = Trial { sites: copy @sites }, lines = List<Text>()
+  step = grid_step(lowest_power)
+  for _ in 0..=rng.below(6) {
+    name = "c{rng.below(7)}"
+    position = "{step * (rng.below(16) - 8)} {step * (rng.below(4) - 2)}"
+    is_add = trial.sites.has(name) == (rng.below(40) == 0)
+    line = match (is_add, rng.below(10)) {
+      (true, 0..=4) => "ADD {name} {position} {lowest_power} 1"
+      (true, _) => "ADD {name} {position} {lowest_power} 1 {rng.below(3)}"
+      (false, 0..=3) => "MOVE {name} {position}"
+      (false, 4) => "POWER {name} {lowest_power + rng.below(11)}"
+      (false, 5) => "TUNE {name} {1 + rng.below(2)}"
+      (false, 6 | 7) => "NUMBER {name} {rng.below(3)}"
+      (false, _) => "REMOVE {name}"
+    }
+
+    trial.make(line, @frozen.keys())
+    lines.push(line)
+  }
+
+  engineer = engineers[rng.below(3)]
+  @check_commit(engineer, trial, commit(edit state, lines, engineer))
+}
+
 // ## Mirrors
 
 // What a client has of each cell, and of each proposal by its id, as the lines that it was sent.
@@ -319,8 +467,8 @@ fn Model.view(self, area: Area) -> View {
 
   ids = @offers.keys().filter(id => {
     offer = @offers[id]
-    offer.changed[offer.name].is_in(area)
-      or names.has(offer.name)
+    offer.named.any(name => offer.changed[name] is some(site) and site.is_in(area))
+      or offer.named.any(name => names.has(name))
       or offer.clashing.any(name => names.has(name))
   })
 
@@ -344,7 +492,7 @@ fn View.apply(edit self, lines: [Str]) {
         @proposals[id] = [line]
         latest = id
       }
-      ["CLASH" | "RENUMBER", ..] => @proposals[latest].push(line)
+      ["EDIT" | "DROP" | "CLASH" | "RENUMBER", ..] => @proposals[latest].push(line)
       ["GONE", "CELL", name] => expect @cells.swap_remove(name) is not none
       ["GONE", "PROPOSAL", id] => expect @proposals.swap_remove(id) is not none
       else => panic("not part of a step: {line}")
@@ -371,14 +519,25 @@ fn Viewer.check_step(edit self, state: State, model: Model) {
   @is_new = false
 }
 
-test "replies and mirrors agree with the model" (seed: u32) {
+test "replies and mirrors agree with the model" (seed: u32) { compare_with_model(seed, false) }
+
+test "they also agree when some of the requests are batches" (seed: u32) {
+  compare_with_model(seed, true)
+}
+
+fn compare_with_model(seed: u32, has_batches: Bool) {
   var rng = random.new(u64(seed)), state = State.new(), model = Model {}
   lowest_power = rng.below(51)
   step = grid_step(lowest_power)
   var everything = Viewer(Area { west: -50_000, south: -50_000, east: 50_000, north: 50_000 })
   var corner = Viewer(Area { west: -8 * step, south: -step, east: -5 * step, north: step })
   for _ in 0..150 {
-    model.try_random_request(edit state, edit rng, lowest_power)
+    if has_batches and rng.below(3) == 0 {
+      model.try_random_batch(edit state, edit rng, lowest_power)
+    } else {
+      model.try_random_request(edit state, edit rng, lowest_power)
+    }
+
     everything.check_step(state, model)
     if rng.below(2) == 0 { corner.check_step(state, model) }  // This one often falls behind.
   }
