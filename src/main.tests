@@ -334,6 +334,43 @@ test "a mirror works inside a batch, and shows only what's saved" {
   })
 }
 
+// Opens a batch and queues the edits, which are on separate lines.
+fn queue(connection: Str, edits: Str) {
+  expect send(connection, "BEGIN\n{edits}").ends_with("OK queued {edits.lines().size}")
+}
+
+const three_cells = "ADD a 0 0 0 1 7\nADD b 900 0 0 1 7\nADD old 2000 0 0 1 0"
+const rearrangement = "MOVE a 600 0\nADD hub 750 0 0 1\nREMOVE old"
+
+const held_batch = """
+  PROPOSAL 4 ann
+  EDIT a 600 0 0 1 7
+  EDIT hub 750 0 0 1 0
+  DROP old
+  CLASH 7 a b via hub
+  RENUMBER a 1
+  """
+
+test "a held batch is mirrored, checked again and kept across a restart as a whole" {
+  with_server(() => {
+    _ = send("ann", three_cells)
+    queue("ann", rearrangement)
+    expect send("ann", "COMMIT") == "{held_batch}\nHELD 4"
+    expect send("bo", "WATCH 1900 -100 2100 100")
+      == "OK 4\nSTEP 4\nCELL old 2000 0 0 1 0\n{held_batch}\nEND"
+    expect send("bo", "UNWATCH\nFREEZE old t") == "OK 4\nOK 5"
+    expect send("ann", "ACCEPT 4") == "ERR frozen old"
+    expect send("bo", "THAW old\nPOWER old 1") == "OK 6\nOK 7"
+
+    send_sigterm()
+    start([])
+    sign_in("cy")
+    expect send("cy", "ACCEPT 4") == "ERR stale old"
+    expect send("cy", "SHOW a\nSHOW hub") == "CELL a 0 0 0 1 7\nOK 7\nERR missing hub"
+    expect send("cy", "POWER old 0\nACCEPT 4") == "OK 8\nOK 9"
+  })
+}
+
 // ## Races and failures
 
 // Sends the two requests at once, and returns the last line of Ann's reply and of Bo's.
@@ -357,6 +394,23 @@ test "of two edits that clash only with each other, one is held" {
     expect send("ann", "ADD hub 0 0 0 1 0") == "OK 1"
     replies = race("ADD a -150 0 0 1 7", "ADD b 150 0 0 1 7")
     expect replies == ("OK 2", "HELD 3") or replies == ("HELD 3", "OK 2")
+  })
+}
+
+test "of two batches that are committed at once, the second is tried on what the first left" {
+  with_server(() => {
+    _ = send("ann", three_cells)
+    queue("ann", "MOVE a 0 50\nREMOVE old")
+    queue("bo", "MOVE b 900 50\nREMOVE old")
+    replies = race("COMMIT", "COMMIT")
+    mirror = send("bo", "WATCH 0 0 2000 50")
+    if replies.0 == "OK 4" {
+      expect replies.1 == "ERR missing old"
+      expect mirror == "OK 4\nSTEP 4\nCELL a 0 50 0 1 7\nCELL b 900 0 0 1 7\nEND"
+    } else {
+      expect replies == ("ERR missing old", "OK 4")
+      expect mirror == "OK 4\nSTEP 4\nCELL a 0 0 0 1 7\nCELL b 900 50 0 1 7\nEND"
+    }
   })
 }
 
@@ -499,6 +553,32 @@ test "whatever fails, any other command is kept if it was confirmed, and is neve
     after = send("cy", "WATCH 0 0 900 900")
     if after != before or reply == confirmation {
       expect after.starts_with("OK 5\n") and after.contains(news)
+    }
+  })
+}
+
+test "whatever fails, a batch is saved whole or not at all, and is kept if anyone heard of it" {
+  set_time_limit(120s)
+  with_server(() => {
+    _ = send("ann", three_cells)
+    (x, is_accepted) = each((1_200, false), (600, true))
+    queue("ann", "MOVE a {x} 0\nADD hub 750 0 0 1\nREMOVE old")
+    if is_accepted { expect send("ann", "COMMIT").ends_with("HELD 4") }
+
+    (request, revision) = if is_accepted { ("ACCEPT 4", 5) } else { ("COMMIT", 4) }
+    before = send("bo", "WATCH 0 0 2000 0")
+    reply = simulate(() => send("ann", request))
+    let_saves_finish()
+    pushed = receive("bo")
+
+    (a, hub) = ("CELL a {x} 0 0 1 {if is_accepted { 1 } else { 7 }}", "CELL hub 750 0 0 1 0")
+    closed = if is_accepted { "GONE PROPOSAL 4\n" } else { "" }
+    expect pushed == "" or pushed == "STEP {revision}\n{a}\n{hub}\nGONE CELL old\n{closed}END"
+
+    sign_in("cy")
+    after = send("cy", "WATCH 0 0 2000 0")
+    if after != before or reply == "OK {revision}" or pushed != "" {
+      expect after == "OK {revision}\nSTEP {revision}\n{a}\nCELL b 900 0 0 1 7\n{hub}\nEND"
     }
   })
 }
