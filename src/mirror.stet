@@ -15,7 +15,7 @@ pub type Event =
   | proposal(ProposalId)
   | proposal_gone(ProposalId)
 
-// The events that bring a mirror up to a revision. A proposal can run to a thousand lines, so an
+// The events that bring a mirror up to a revision. A proposal can run to 20,000 lines, so an
 // event only names one of `proposals`, which shares its rows with the store.
 pub data Step { revision: Int, events: List<Event>, proposals: Proposals }
 

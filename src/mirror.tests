@@ -1,5 +1,6 @@
 // At 0 dBm, two cells are neighbors if they're less than 200 m apart.
-import ./helpers { ask, state_after, step_text }
+import ./helpers { ask, commit, state_after, step_text }
+import ./replies
 
 fn new_mirror() -> Mirror { Mirror(Area { west: -10, south: -10, east: 10, north: 10 }) }
 
@@ -63,4 +64,16 @@ test "a mirror that fell behind catches up in one step" {
   for request in ["NUMBER a 8", "NUMBER a 9", "NUMBER b 8"] { _ = ask(edit state, request) }
 
   expect next_step(edit mirror, state) == "STEP 7, CELL a 0 0 0 1 9, CELL b 150 0 0 1 8, END"
+}
+
+test "a large proposal is sent in pieces, so that a slow viewer doesn't hold all of its lines" {
+  adds = List.filled_by(1_000, i => "ADD {i.zero_pad(32)} {i % 500 * 1_000} 0 0 1 7")
+  var state = State.new(), mirror = new_mirror(), pieces = List<Text>()
+  expect commit(edit state, adds[..500]) == "OK 1"
+  proposal = commit(edit state, adds[500..]).trim_suffix("HELD 2")
+
+  step = mirror.catch_up(state) else panic("there's always a first step")
+  replies.write_step(step, piece => pieces.push(piece))
+  expect pieces.join("").ends_with("{proposal}END\n")
+  expect proposal.size > 80_000 and pieces.all(piece => piece.size < 66_000)
 }

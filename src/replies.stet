@@ -1,7 +1,7 @@
 // Writes what the server sends. Each function gives whole lines, with their endings.
 import ./cells { Cell, Identity, Update }
 import ./clashes { Clash }
-import ./mirror { Step }
+import ./mirror { Event, Step }
 import ./network { Freeze }
 import ./proposals { Proposal, ProposalId }
 import ./refusal { Refusal }
@@ -51,25 +51,29 @@ fn settings(cell: Cell) -> Text {
 pub fn neighbor(name: Str, identity: Identity) -> Text { "NEIGHBOR {name} {identity}\n" }
 
 pub fn proposal(id: ProposalId, proposal: Proposal) -> Text {
-  var lines = "PROPOSAL {id} {proposal.author}"
+  var lines = ""
+  write_proposal(id, proposal, line => lines.add(line))
+  lines
+}
+
+fn write_proposal<E>(id: ProposalId, proposal: Proposal, write: fn(Str) fails E) {
   if proposal.is_batch {
-    lines.add("\n")
-    for update in proposal.edits { lines.add(edit_line(update)) }
+    write("PROPOSAL {id} {proposal.author}\n")
+    for update in proposal.edits { write(edit_line(update)) }
   } else {
     [Update { name, after: some(after), .. }] = proposal.edits else {
       panic("only a batch can name several cells, or be held with a removal")
     }
 
-    lines.add(" {name} {settings(after)}\n")
+    write("PROPOSAL {id} {proposal.author} {name} {settings(after)}\n")
   }
 
-  lines.add(clash_lines(proposal.clashes))
+  for clash in proposal.clashes { write(clash_line(clash)) }
+
   for update in proposal.renumberings {
     after = update.after else panic("a repair only renumbers")
-    lines.add("RENUMBER {update.name} {after.identity}\n")
+    write("RENUMBER {update.name} {after.identity}\n")
   }
-
-  lines
 }
 
 fn edit_line(update: Update) -> Text {
@@ -77,34 +81,37 @@ fn edit_line(update: Update) -> Text {
   "EDIT {update.name} {settings(after)}\n"
 }
 
-// A step can run to megabytes, and a slow client takes long to read it. So it's written a piece at
-// a time, and only one piece is held.
+// A step, and even one of its proposals, can run to megabytes, and a slow client takes long to read
+// it. So it's written a piece at a time, and only one piece is held.
 pub fn write_step<E>(step: Step, send: fn(Str) fails E) {
   var piece = "STEP {step.revision}\n"
   for event in step.events {
-    if piece.size >= piece_size {
-      send(piece)
-      piece.clear()
-    }
+    write_event(step, event, line => {
+      if piece.size >= piece_size {
+        send(piece)
+        piece.clear()
+      }
 
-    piece.add(match event {
-      :cell(name, mirrored) => cell(name, mirrored.cell, mirrored.freeze)
-      :cell_gone(name) => "GONE CELL {name}\n"
-      :proposal(id) =>
-        proposal(id, step.proposals.open.get(id) else panic("a step only shows open proposals"))
-      :proposal_gone(id) => "GONE PROPOSAL {id}\n"
+      piece.add(line)
     })
   }
 
   send(piece + "END\n")
 }
 
-fn clash_lines(found: [Clash]) -> Text {
-  var lines = ""
-  for clash in found {
-    route = if clash.via is some(hub) { " via {hub}" } else { "" }
-    lines.add("CLASH {clash.identity} {clash.first} {clash.second}{route}\n")
+fn write_event<E>(step: Step, event: Event, write: fn(Str) fails E) {
+  match event {
+    :cell(name, mirrored) => write(cell(name, mirrored.cell, mirrored.freeze))
+    :cell_gone(name) => write("GONE CELL {name}\n")
+    :proposal(id) => step.proposals.open.read(id, it => write_proposal(id, it, write))
+      else panic("a step only shows open proposals")
+    :proposal_gone(id) => write("GONE PROPOSAL {id}\n")
   }
+}
 
-  lines
+fn clash_lines(found: [Clash]) -> Text { found.map(clash => clash_line(clash)).join("") }
+
+fn clash_line(clash: Clash) -> Text {
+  route = if clash.via is some(hub) { " via {hub}" } else { "" }
+  "CLASH {clash.identity} {clash.first} {clash.second}{route}\n"
 }

@@ -57,7 +57,28 @@ def check_drawn_mirror(rng):
     check_viewers(len(town) + island_count + 1, 20 * len(engineers))
 
 
+def check_largest_batch():
+    """A batch's proposal renumbers nearly every cell, and those are then frozen."""
+    editor = Client()
+    islands = [name("i", i) for i in range(19 * 500)]
+    for district in range(19):
+        sites = [f"{50_000 * district + i % 23 * 250} {i // 23 * 250}" for i in range(500)]
+        adds = [f"ADD {cell} {site} 0 1 7" for cell, site in zip(islands[500 * district :], sites)]
+        editor.run_all(["BEGIN"] + adds + ["COMMIT"])
+
+    towers = [f"ADD {name('t', i)} {50_000 * i + 2875} 2625 60 1" for i in range(19)]
+    for _ in range(3):
+        assert editor.ask_all(["BEGIN"] + towers + ["COMMIT"])[-1][-1].startswith("HELD")
+
+    editor.run_all([f"FREEZE {island} {island}" for island in islands])
+    check_viewers(len(islands), 3)
+
+
 def main():
+    with running_server(STET_MEMORY=MEMORY):
+        check_largest_batch()
+
+    shutil.rmtree("data")
     with running_server(STET_MEMORY=MEMORY):
         open_proposals(ENGINEERS[:5], 503)
         check_viewers(504, 100)
