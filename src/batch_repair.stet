@@ -11,9 +11,19 @@ import ./repair { Identities }
 
 pub data Repair { clashes: List<Clash>, renumberings: List<Update> }
 
-// `ended` is the network as the batch would leave it.
-pub fn find(ended: Network, ending: Ending) -> Repair {
-  all = ended.list()
+pub fn find(ending: Ending) -> Repair {
+  claim if succeeds {
+    renumbers_fairly(ending.network, ending.given, result.renumberings)
+      and every clash in result.clashes { ending.network.has(clash) }
+  }
+
+  claim if fails :clash(found) | :unrepairable(found, _) {
+    every clash in found { ending.network.has(clash) }
+  }
+
+  claim succeeds or fails :clash(_) | :unrepairable(_, _)
+
+  all = ending.network.list()
   named = Set.of(ending.updates.map(update => update.name))
   given = ending.given
 
@@ -28,11 +38,23 @@ pub fn find(ended: Network, ending: Ending) -> Repair {
     fail Refusal.clash(between_given + others)
   }
 
-  renumberings = renumberings_for(ended, named, given, found) catch obstacle {
+  renumberings = renumberings_for(ending.network, named, given, found) catch obstacle {
     fail Refusal.unrepairable(found, obstacle)
   }
 
   Repair { clashes: found, renumberings }
+}
+
+// Each update gives a cell an identity, no cell has two, and none is frozen or was given its own.
+pub spec fn renumbers_fairly(ended: Network, given: Set<Name>, updates: [Update]) -> Bool {
+  every i, update in updates {
+    update.before is some(cell)
+      and ended.cells.row(update.name) == cell
+      and update.after?.signal == cell.signal
+      and ended.freezes.row(update.name) is none
+      and not given.has(update.name)
+      and every j in 0..i { updates[j].name != update.name }
+  }
 }
 
 fn renumberings_for(
@@ -41,6 +63,8 @@ fn renumberings_for(
   given: Set<Name>,
   found: [Clash],
 ) -> List<Update> fails Obstacle {
+  claim if succeeds { renumbers_fairly(ended, given, result) }
+
   all = ended.list().sorted_by(((name, _)) => named.has(name))
   for (name, cell) in all {
     if named.has(name)
@@ -69,6 +93,8 @@ fn renumberings_for(
 
 // Each cell in turn keeps its identity, unless it clashes with one that has already kept its own.
 fn giving_way(all: [NamedCell], turns: [NamedCell], given: Set<Name>) -> Set<Name> {
+  claim every name in result { not given.has(name) }
+
   // For each of `all`, the identities that have been kept by the cells that overlap it.
   var kept_at = List<Identities>.filled(all.size, [false; identity_count]), losers = Set<Name>()
   for (name, cell) in turns {

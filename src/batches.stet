@@ -29,8 +29,40 @@ pub spec fn is_called_for(batch: Batch?, line: [u8], command: Command) -> Bool {
   calls_for_change(batch, line) and command is :commit(edits) and edits == open.edits
 }
 
+spec fn asks_for(line: [u8], next: Edit) -> Bool {
+  requests.parse(line) returns :command(command) and match next.change {
+    some(change) => command == :change(next.name, change)
+    none => command == :remove(next.name)
+  }
+}
+
 // `batch` is none if the connection has no batch open.
 pub fn route(edit batch: Batch?, line: [u8]) -> Action {
+  claim (succeeds and result is :run(_)) == calls_for_change(old batch, line)
+  claim if succeeds and result is :run(command) { is_called_for(old batch, line, command) }
+
+  // A batch starts empty, and COMMIT ends it whatever its reply.
+  claim if old batch is none and batch is some(now) {
+    requests.parse(line) returns :begin and now.edits.is_empty()
+  }
+
+  claim if requests.parse(line) returns :commit | :cancel { batch is none }
+
+  // Until then it gains just the edit that's reported as queued, and loses none. It's spoiled for
+  // good by any refusal but that of a read.
+  claim if old batch is some(was) and not (requests.parse(line) returns :commit | :cancel) {
+    batch is some(now)
+      and now.is_spoiled == (was.is_spoiled or (fails and not requests.only_reads(line)))
+      and if succeeds and result is :queued(count) {
+        now.edits.size == count
+          and now.edits.last() is some(last)
+          and now.edits == was.edits + [last]
+          and asks_for(line, last)
+      } else {
+        now.edits == was.edits
+      }
+  }
+
   route_request(edit batch, requests.parse(line)) catch refusal {
     if edit batch is some(open) and not requests.only_reads(line) { open.is_spoiled = true }
     fail refusal

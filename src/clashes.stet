@@ -24,6 +24,18 @@ pub spec fn Clash.is_among(self, all: [NamedCell]) -> Bool {
   }
 }
 
+pub spec fn Clash.is_between(self, members: [NamedCell], hubs: [NamedCell]) -> Bool {
+  any (a, first) in members, (b, second) in members {
+    a == @first
+      and b == @second
+      and if @via is some(via) {
+        any (name, hub) in hubs { name == via and @is_true_of(hub, first, second) }
+      } else {
+        @is_true_of(first, first, second)
+      }
+  }
+}
+
 // Whether a cell has no clash with any of the others, and causes none between two of them.
 pub spec fn fits_among(all: [NamedCell], name: Name, cell: Cell) -> Bool {
   every (a, first) in all {
@@ -122,11 +134,24 @@ fn between_neighbors(name: Name, neighbors: [NamedCell]) -> List<Clash> {
 // has such a clash. But a pair is left out if others already link its cells, so there are fewer
 // clashes than members, where a thousand cells could make half a million pairs.
 pub fn among(members: [NamedCell], hubs: [NamedCell]) -> List<Clash> {
+  claim if has_distinct_names(members) {
+    every clash in result { clash.is_between(members, hubs) }
+  }
+
+  proof coverage.overlap_is_mutual()
   var found = List<Clash>()
   var labels = List.filled_by(members.size, at => at)  // Members that are linked have the same one.
   for (hub_name, hub) in hubs {
     var first_with: [Int?; identity_count] = [none; identity_count]
     for at, (second, its) in members {
+      invariant every identity in 0..identity_count {
+        if first_with[identity] is some(earlier) {
+          0 <= earlier < at
+            and members[earlier].1.identity == identity
+            and disks_overlap(hub.signal, members[earlier].1.signal)
+        }
+      }
+
       if not overlap(hub.signal, its.signal) { continue }
       twin_at = first_with[its.identity] else {
         first_with[its.identity] = at

@@ -67,6 +67,29 @@ pub fn run(edit state: State, engineer: Name, command: Command) -> Text {
     }
   }
 
+  // A batch leaves every cell as its edits say and gets OK, or else is held whole.
+  claim if succeeds and command is :commit(batch) {
+    (promises.is_committed(old state, state, batch) and result == "OK {state.revision}\n")
+      or (promises.is_batch_held(old state, state, engineer, batch)
+        and state.proposals.open.row(state.revision) is some(proposal)
+        and result == replies.proposal(state.revision, proposal) + replies.held(state.revision))
+  }
+
+  // It's only refused for clashes that its end state has.
+  claim if command is :commit(batch) and fails :clash(found) | :unrepairable(found, _) {
+    promises.ends_in_clashes((old state).network, batch, found)
+  }
+
+  // It's refused if an edit can't be made in its turn. Otherwise only room, identities or a clash
+  // can stop it.
+  claim if command is :commit(batch) {
+    if promises.can_make_all((old state).network, batch) {
+      succeeds or fails :full | :exhausted(_) | :clash(_) | :unrepairable(_, _)
+    } else {
+      fails
+    }
+  }
+
   // Each of the rest succeeds just when it should, and does only its own job.
   claim if command is :remove(name) {
     succeeds == promises.can_remove_or_freeze(old state, name)
@@ -137,10 +160,30 @@ fn change_cell(edit state: State, engineer: Name, name: Name, change: Change) ->
 
 // Makes all of the edits, or holds them as one proposal if their end state would clash.
 fn commit(edit state: State, engineer: Name, batch: [Edit]) -> Text {
+  claim if succeeds {
+    (promises.is_committed(old state, state, batch) and result == "OK {state.revision}\n")
+      or (promises.is_batch_held(old state, state, engineer, batch)
+        and state.proposals.open.row(state.revision) is some(proposal)
+        and result == replies.proposal(state.revision, proposal) + replies.held(state.revision))
+  }
+
+  claim if fails :clash(found) | :unrepairable(found, _) {
+    promises.ends_in_clashes((old state).network, batch, found)
+  }
+
+  claim if promises.can_make_all((old state).network, batch) {
+    succeeds or fails :full | :exhausted(_) | :clash(_) | :unrepairable(_, _)
+  } else {
+    fails
+  }
+
   ending = edits.ending_of(state.network, batch)
   var changed = copy state.network
-  changed.apply(ending.updates) catch :clash(_) {
-    found = batch_repair.find(changed, ending)
+  changed.apply(ending.updates) catch :clash(first) {
+    prove every name: Name { changed.cells.row(name) == ending.network.cells.row(name) }
+    prove ending.network.has(first[0])
+    prove promises.is_planned(state.network, batch, first[0])
+    found = batch_repair.find(ending)
     proposal = Proposal {
       author: engineer,
       is_batch: true,

@@ -34,12 +34,14 @@ pub spec fn Network.has_clash(self, hub: Name, a: Name, b: Name) -> Bool {
 
 // There's at least one of these clashes, and the network has them all.
 pub spec fn Network.has_all(self, found: [Clash]) -> Bool {
-  not found.is_empty() and every clash in found {
-    @cells.row(clash.via else clash.first) is some(hub)
-      and @cells.row(clash.first) is some(first)
-      and @cells.row(clash.second) is some(second)
-      and clash.is_true_of(hub, first, second)
-  }
+  not found.is_empty() and every clash in found { @has(clash) }
+}
+
+pub spec fn Network.has(self, clash: Clash) -> Bool {
+  @cells.row(clash.via else clash.first) is some(hub)
+    and @cells.row(clash.first) is some(first)
+    and @cells.row(clash.second) is some(second)
+    and clash.is_true_of(hub, first, second)
 }
 
 spec fn Network.is_clear_around(self, name: Name) -> Bool {
@@ -54,8 +56,8 @@ pub fn Network.cell(self, name: Name) -> Cell { @cells.get(name) else fail Refus
 pub fn Network.list(self) -> List<NamedCell> { @cells.all().to_list() }
 
 // Makes the updates in order, as one change. It's refused if a cell isn't as its update expects, if
-// a frozen cell would be renumbered or removed, or if a clash would be left. If this fails, the
-// network mustn't be saved.
+// a frozen cell would be renumbered or removed, or if a clash would be left. If this fails, discard
+// the network.
 pub fn Network.apply(edit self, updates: [Update]) {
   claim if succeeds and (old self).is_clash_free() { @is_clash_free() }
   claim if fails :clash(_) { not @is_clash_free() }
@@ -66,6 +68,9 @@ pub fn Network.apply(edit self, updates: [Update]) {
   claim if (old self).is_ready_for(updates) and (old self).has_room_for(updates) {
     succeeds or fails :clash(_)
   }
+
+  claim if (old self).is_ready_for(updates) { succeeds or fails :clash(_) | :full }
+  claim never fails :unrepairable(_, _)
 
   @put_all(updates)
   if @cells.size() > max_cells { fail Refusal.full }
@@ -88,9 +93,9 @@ pub fn Network.put_all(edit self, updates: [Update]) {
   claim if succeeds { @follows(old self, updates) }
   claim if succeeds { @keeps_frozen_identities(old self) }
   claim identical(@freezes, old @freezes)
-  claim never fails :clash(_)
+  claim never fails :clash(_) | :unrepairable(_, _)
   claim if (old self).is_ready_for(updates) { succeeds }
-  claim @cells.size() <= (old @cells).size() + growth(updates)
+  claim if succeeds { @cells.size() <= (old @cells).size() + growth(updates) }
 
   for at, update in updates {
     invariant @follows(old self, updates[..at])

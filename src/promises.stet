@@ -1,10 +1,11 @@
 // What each command promises an engineer, in the terms of README.md. These functions only appear in
 // claims, and share no code with the commands that they describe.
-import ./cells { Cell, Name, Signal, Update }
+import ./cells { Cell, Identity, Name, Signal, Update }
 import ./clashes { Clash, confuses }
+import ./coverage { disks_overlap }
 import ./network { Freeze, Network }
 import ./proposals { Proposal, ProposalId, only_renumber }
-import ./requests { Change }
+import ./requests { Change, Edit }
 import ./state { State }
 
 // ## Edits
@@ -49,12 +50,6 @@ spec fn keeps_other_cells(was: State, now: State, name: Name) -> Bool {
 // and the network is as it was. If another proposal was closed to make room, it's the same
 // engineer's.
 pub spec fn is_held(was: State, now: State, engineer: Name, name: Name, change: Change) -> Bool {
-  others_are_kept = every id: ProposalId {
-    if was.proposals.open.row(id) is some(other) and other.author != engineer {
-      now.proposals.open.row(id) == other
-    }
-  }
-
   now.proposals.open.row(now.revision) is some(proposal)
     and proposal.author == engineer
     and not proposal.is_batch
@@ -66,7 +61,15 @@ pub spec fn is_held(was: State, now: State, engineer: Name, name: Name, change: 
     and would_leave(was.network, name, cell, proposal.clashes)
     and is_fair_repair(was.network, proposal, name, change)
     and identical(now.network, was.network)
-    and others_are_kept
+    and keeps_others_proposals(was, now, engineer)
+}
+
+spec fn keeps_others_proposals(was: State, now: State, engineer: Name) -> Bool {
+  every id: ProposalId {
+    if was.proposals.open.row(id) is some(other) and other.author != engineer {
+      now.proposals.open.row(id) == other
+    }
+  }
 }
 
 // The repair only renumbers, and not a frozen cell or one whose identity the engineer has just
@@ -132,6 +135,122 @@ pub spec fn would_leave(network: Network, name: Name, cell: Cell, found: [Clash]
 pub proof fn one_clash_is_enough(network: Network, name: Name, cell: Cell, found: [Clash]) {
   require would_leave(network, name, cell, found)
   claim not leaves_no_clash(network, name, cell)
+}
+
+// ## Batches
+
+// What a batch's edits say that a cell should be. With no identity, the server picks one.
+pub data Plan { signal: Signal, identity: Identity?, is_given: Bool = false }
+
+// Returns none if there should be no such cell.
+pub spec fn planned(network: Network, edits: [Edit], name: Name) -> Plan? {
+  claim if every it in edits { it.name != name } { result == plan_of(network.cells.row(name)) }
+
+  last = edits.last() else return plan_of(network.cells.row(name))
+  was = planned(network, edits[..edits.size - 1], name)
+  if last.name == name { plan_after(was, last.change) } else { was }
+}
+
+spec fn plan_of(cell: Cell?) -> Plan? {
+  it = try cell
+  Plan { signal: it.signal, identity: it.identity }
+}
+
+pub spec fn plan_after(was: Plan?, change: Change?) -> Plan? {
+  if change is some(:add(signal, identity)) {
+    return Plan { signal, identity, is_given: identity is not none }
+  }
+
+  it = try was
+  match change {
+    some(:move(x, y)) => Plan { ..it, signal: Signal { ..it.signal, x, y } }
+    some(:set_power(power)) => Plan { ..it, signal: Signal { ..it.signal, power } }
+    some(:set_channel(channel)) => Plan { ..it, signal: Signal { ..it.signal, channel } }
+    some(:set_identity(identity)) => Plan { ..it, identity, is_given: true }
+    some(:add(_, _)) | none => none
+  }
+}
+
+// The edit finds its cell, or for an ADD finds none, and doesn't renumber or remove a frozen one.
+pub spec fn can_make(network: Network, was: Plan?, next: Edit) -> Bool {
+  (was is none) == (next.change is some(:add(_, _)))
+    and (network.freezes.row(next.name) is none
+      or (was is some(it)
+        and plan_after(was, next.change) is some(now)
+        and now.identity == it.identity))
+}
+
+pub spec fn can_make_all(network: Network, edits: [Edit]) -> Bool {
+  every i in 0..edits.size {
+    can_make(network, planned(network, edits[..i], edits[i].name), edits[i])
+  }
+}
+
+pub spec fn fits_plan(cell: Cell?, plan: Plan?) -> Bool {
+  cell?.signal == plan?.signal and (plan?.identity is none or plan?.identity == cell?.identity)
+}
+
+// Every cell is as the edits say. One that they don't name is planned to stay as it was.
+pub spec fn is_as_planned(was: Network, now: Network, edits: [Edit]) -> Bool {
+  every name: Name { fits_plan(now.cells.row(name), planned(was, edits, name)) }
+}
+
+// The edits themselves call for this clash, so it isn't down to an identity that the server picked.
+pub spec fn is_planned(network: Network, edits: [Edit], clash: Clash) -> Bool {
+  planned(network, edits, clash.via else clash.first) is some(hub)
+    and planned(network, edits, clash.first) is some(first)
+    and planned(network, edits, clash.second) is some(second)
+    and clash.first != clash.second
+    and first.identity == clash.identity
+    and second.identity == clash.identity
+    and disks_overlap(hub.signal, first.signal)
+    and disks_overlap(hub.signal, second.signal)
+}
+
+// The batch's end state has a clash, and has each of these.
+pub spec fn ends_in_clashes(network: Network, edits: [Edit], found: [Clash]) -> Bool {
+  (any clash: Clash { is_planned(network, edits, clash) })
+    and every clash in found { is_planned(network, edits, clash) }
+}
+
+pub spec fn is_committed(was: State, now: State, edits: [Edit]) -> Bool {
+  is_as_planned(was.network, now.network, edits)
+    and identical(now.network.freezes, was.network.freezes)
+    and identical(now.proposals, was.proposals)
+}
+
+// The same as `is_held`, for a batch.
+pub spec fn is_batch_held(was: State, now: State, engineer: Name, edits: [Edit]) -> Bool {
+  now.proposals.open.row(now.revision) is some(proposal)
+    and proposal.author == engineer
+    and proposal.is_batch
+    and lists_plans(was.network, edits, proposal.edits)
+    and ends_in_clashes(was.network, edits, proposal.clashes)
+    and is_fair_batch_repair(was.network, proposal, edits)
+    and identical(now.network, was.network)
+    and keeps_others_proposals(was, now, engineer)
+}
+
+// There's one update for each cell that the edits name, from how it is to how they say it should
+// be.
+pub spec fn lists_plans(network: Network, edits: [Edit], updates: [Update]) -> Bool {
+  has_each = every it in edits {
+    any update in updates { update.name == it.name }
+  }
+
+  has_each and every i, update in updates {
+    (any it in edits { it.name == update.name })
+      and update.before == network.cells.row(update.name)
+      and fits_plan(update.after, planned(network, edits, update.name))
+      and every j in 0..i { updates[j].name != update.name }
+  }
+}
+
+spec fn is_fair_batch_repair(network: Network, proposal: Proposal, edits: [Edit]) -> Bool {
+  only_renumber(proposal.renumberings, proposal.edits) and every update in proposal.renumberings {
+    network.freezes.row(update.name) is none
+      and planned(network, edits, update.name)?.is_given == false
+  }
 }
 
 // ## The other commands

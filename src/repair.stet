@@ -1,7 +1,7 @@
 // Searches for renumberings that would clear an edit's clashes. It isn't proved that they do,
 // because `Network.apply` checks that when they're accepted.
 import ./cells { Cell, Channel, Identity, Name, NamedCell, Signal, Update, identity_count }
-import ./clashes { Clash, has_distinct_names }
+import ./clashes { Clash, confuses, has_distinct_names }
 import ./coverage { disks_overlap, overlap }
 import ./network { Network }
 import ./proposals { only_renumber }
@@ -145,6 +145,11 @@ pub fn renumber(all: [NamedCell], losers: Set<Name>) -> List<Update> {
     renumber_cells_of(result, all) and every update in result { losers.has(update.name) }
   }
 
+  claim if succeeds and has_distinct_names(all) { are_free(result, all, losers) }
+  claim if succeeds { renumber_each_of(result, all, losers) }
+
+  proof coverage.overlap_is_mutual()
+
   var settled = all.filter(((name, _)) => not losers.has(name)).map(((_, cell)) => cell)
 
   // The identities of the settled cells that overlap each cell. Losers share most of their
@@ -152,17 +157,34 @@ pub fn renumber(all: [NamedCell], losers: Set<Name>) -> List<Update> {
   var heard_at = Map<Name, Identities>(), renumberings = List<Update>()
   for at, (name, cell) in all {
     invariant if has_distinct_names(all) { renumber_cells_of(renumberings, all[..at]) }
+    invariant if has_distinct_names(all) { are_free(renumberings, all, losers) }
+    invariant renumber_each_of(renumberings, all[..at], losers)
+    invariant every (other, its) in all { losers.has(other) or settled.has(its) }
+    invariant every update in renumberings { update.after is some(after) and settled.has(after) }
+    invariant if has_distinct_names(all) { are_heard(heard_at, all, settled) }
 
     if not losers.has(name) { continue }
     hubs = all.filter(((_, hub)) => overlap(cell.signal, hub.signal))
     var taken: Identities = [false; identity_count]
-    for (hub_name, hub) in hubs {
+    for done, (hub_name, hub) in hubs {
+      invariant if has_distinct_names(all) { are_heard(heard_at, all, settled) }
+      invariant if has_distinct_names(all) {
+        every (_, earlier) in hubs[..done] { covers(taken, settled, earlier) }
+      }
+
       heard = heard_at.get_or_insert_by(hub_name, () => identities_heard(settled, hub))
-      for identity in 0..identity_count { taken[identity] = taken[identity] or heard[identity] }
+      include(edit taken, heard)
     }
 
     identity = least_used(settled, cell.signal.channel, taken) else fail Exhausted { name }
-    for (hub_name, _) in hubs { heard_at[hub_name][identity] = true }
+    for done, (hub_name, _) in hubs {
+      invariant if has_distinct_names(all) { are_heard(heard_at, all, settled) }
+      invariant every (earlier, _) in hubs[..done] {
+        heard_at.get(earlier) is some(heard) and heard[identity]
+      }
+
+      heard_at[hub_name][identity] = true
+    }
 
     after = Cell { ..cell, identity }
     settled.push(after)
@@ -172,7 +194,47 @@ pub fn renumber(all: [NamedCell], losers: Set<Name>) -> List<Update> {
   renumberings
 }
 
+spec fn renumber_each_of(updates: [Update], all: [NamedCell], losers: Set<Name>) -> Bool {
+  every (name, _) in all {
+    if losers.has(name) {
+      any update in updates { update.name == name }
+    }
+  }
+}
+
+// No new identity clashes with one that stays, or with another new one.
+spec fn are_free(updates: [Update], all: [NamedCell], losers: Set<Name>) -> Bool {
+  every i, update in updates, (_, hub) in all {
+    update.after is some(after)
+      and (every (other, its) in all { losers.has(other) or not confuses(hub, after, its) })
+      and every j in 0..i {
+        updates[j].after is some(earlier) and not confuses(hub, after, earlier)
+      }
+  }
+}
+
+spec fn are_heard(heard_at: Map<Name, Identities>, all: [NamedCell], settled: [Cell]) -> Bool {
+  every (name, hub) in all {
+    if heard_at.get(name) is some(heard) { covers(heard, settled, hub) }
+  }
+}
+
+// The set has the identity of each settled cell that overlaps the hub.
+spec fn covers(identities: Identities, settled: [Cell], hub: Cell) -> Bool {
+  every cell in settled {
+    if disks_overlap(hub.signal, cell.signal) { identities[cell.identity] }
+  }
+}
+
+fn include(edit identities: Identities, more: Identities) {
+  claim every it in 0..identity_count { identities[it] == ((old identities)[it] or more[it]) }
+
+  for it in 0..identity_count { identities[it] = identities[it] or more[it] }
+}
+
 fn identities_heard(settled: [Cell], hub: Cell) -> Identities {
+  claim covers(result, settled, hub)
+
   var heard: Identities = [false; identity_count]
   for cell in settled {
     if overlap(hub.signal, cell.signal) { heard[cell.identity] = true }
