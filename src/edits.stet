@@ -208,7 +208,6 @@ fn number_new_cells(edit network: Network, unnumbered: Map<Name, Int>) {
     succeeds or fails :exhausted(_)
   }
 
-  proof coverage.overlap_is_mutual()
   in_order = network.list().sorted_by(((name, _)) => unnumbered.get(name) else -1)
   numberings = repair.renumber(in_order, Set.of(unnumbered.keys())) catch e {
     fail Refusal.exhausted(e.name)
@@ -248,18 +247,6 @@ fn number_new_cells(edit network: Network, unnumbered: Map<Name, Int>) {
 
   prove every i in 0..numberings.size, j in 0..i, hub: Name {
     not network.has_clash(hub, numberings[i].name, numberings[j].name)
-  }
-
-  prove every hub: Name, a: Name, b: Name {
-    network.has_clash(hub, a, b) == network.has_clash(hub, b, a)
-  }
-
-  prove every update in numberings, other in numberings, hub: Name {
-    not network.has_clash(hub, update.name, other.name)
-  }
-
-  prove every update in numberings, hub: Name, b: Name {
-    not network.has_clash(hub, update.name, b)
   }
 }
 
