@@ -46,6 +46,7 @@
 - An added cell's place in the order of numbering is that of its last `ADD`. Until its turn it has no number, but already joins its neighbors. If no number is free for it, the batch gets `ERR exhausted`.
 - In a batch's repair, frozen and given numbers stay. The other cells take turns: those that the batch doesn't name and then those that it does, each group by name. A cell keeps its number unless it clashes with one that has already kept its own. Those that gave way get new numbers, and are listed, in that order.
 - A `NUMBER` gives a cell its number even if it already had it. A later `REMOVE` takes that back.
+- If a batch makes two frozen cells clash, the one that it doesn't name is blamed, or else the later by name.
 - If two given numbers clash, their `CLASH` lines come first, and the batch's others follow.
 - As with a single edit, a batch that gives one of its cells over 503 neighbors gets `ERR exhausted` in that cell's name, unless two given numbers clash.
 - A cell that a batch adds and then removes has a `DROP` line. The proposal is stale while a cell has that name.

@@ -1,13 +1,13 @@
 # Shared cell identity plan
 A TCP server where radio engineers edit one test network's cells, and see identity clashes as they arise.
 
-Each cell has a position, a power, a channel and an identity from 0 to 503. Cells that overlap on one channel are *neighbors*. It's a *clash* if two neighbors, or two neighbors of one cell, have the same identity. An edit that would clash is held as a *proposal*, with renumberings that repair it, until someone accepts or rejects it. Each engineer can *mirror* an area, and is sent every change that affects it.
+Each cell has a position, a power, a channel and an identity from 0 to 503. Cells that overlap on one channel are *neighbors*. It's a *clash* if two neighbors, or two neighbors of one cell, have the same identity. An edit that would clash is held as a *proposal*, with renumberings that repair it, until someone accepts or rejects it. Several edits can be made as one *batch*, which is judged only by where it ends. Each engineer can *mirror* an area, and is sent every change that affects it.
 
 ## Running it
     stet build
     TOKENS=ann:replace-with-a-random-token tmp/main --listen 127.0.0.1:7000 --data data
 
-TOKENS has a `name:token` pair for each engineer, with commas between them. A token has to be one word that fits on a `HELLO` line, or it can't be used to sign in. The network is saved in the `--data` folder. Connections aren't encrypted, so keep the port on a trusted network or behind a tunnel.
+TOKENS has a `name:token` pair for each engineer, with commas between them. A token has to be one word that fits on a `HELLO` line, or it can't be used to sign in. The network is saved in the `--data` folder. A folder from before there were batches still opens, but take a backup if you may want to go back to that build. Connections aren't encrypted, so keep the port on a trusted network or behind a tunnel.
 
 Connect with any line client, such as `nc 127.0.0.1 7000`. Here a hub is moved between two cells that both have identity 7. The lines after `>` are the client's.
 
@@ -59,6 +59,7 @@ A request is one line of words, of at most 1,024 bytes. Positions are whole mete
 | `REJECT proposal` | Closes a proposal |
 | `SHOW cell` | Sends its `CELL` line, and `NEIGHBOR cell identity` for each neighbor |
 | `WATCH west south east north`, `UNWATCH` | Starts a new, empty mirror of a rectangle, or ends it |
+| `BEGIN`, `COMMIT`, `CANCEL` | Opens a batch on this connection, makes its edits as one change, or drops it |
 
 Replies come in order, and each ends with a line that begins with `OK`, `HELD` or `ERR`. `OK revision` gives the number of changes saved so far. `HELD proposal` means that the edit would clash, and follows the proposal's lines:
 
@@ -80,12 +81,25 @@ A mirror has the cells in its area, the outside cells within two hops of one, an
 | `exhausted CELL` | No free identity was found for that cell. `CLASH` lines come first if it blocked a repair |
 | `closed ID` | No open proposal has that id |
 | `stale CELL` | That cell has changed since the proposal was made |
-| `clash` | The proposal would now leave the clashes in the `CLASH` lines before this one |
-| `full` | The network already has 10,000 cells |
+| `clash` | The proposal would now leave the clashes in the `CLASH` lines before this one, or two identities that a batch gave would clash |
+| `full` | The network would have over 10,000 cells |
+| `batch`, `nobatch` | That isn't allowed inside a batch, or there's no batch open |
+| `large`, `spoiled`, `empty` | The batch already has 1,000 edits, one of its requests was refused, or it has no edits |
 | `hello`, `token`, `unknown`, `long`, `busy` | Not signed in, a wrong token, not a command, too long a line, or too many clients or wrong tokens. The connection is closed |
 | `down` | The change couldn't be confirmed. The connection is closed |
 
-A refused request changes nothing. But after `ERR down`, or no reply, a change may have been saved, or may still be on its way to the disk, so look before you send it again.
+A refused request changes nothing that's saved. But after `ERR down`, or no reply, a change may have been saved, or may still be on its way to the disk, so look before you send it again.
+
+## Batches
+After `BEGIN`, each `ADD`, `MOVE`, `POWER`, `TUNE`, `NUMBER` or `REMOVE` is only checked for its form, and gets `OK queued N`. A batch holds 1,000 edits. It reserves nothing, nobody sees it, and it's dropped if the connection closes. Inside one, `BEGIN`, `FREEZE`, `THAW`, `ACCEPT` and `REJECT` get `ERR batch`. Any refusal *spoils* it, so that a script can't commit half of its work. But `SHOW`, `WATCH` and `UNWATCH` work on what's saved, and never spoil it.
+
+`COMMIT` ends the batch, whatever its reply. It tries the edits in order, on the network as it is then. The first that names a missing cell, adds an existing one, or would renumber or remove a frozen one refuses the batch. Only the end state is checked for room and for clashes, and added cells that have no identity get theirs there. With no clash, the batch is saved as one revision. Otherwise it's held as one proposal, which is accepted, rejected and mirrored as a whole:
+
+    PROPOSAL id author
+    EDIT cell x y power channel identity                  for each cell that it names, as it leaves it
+    DROP cell                                             or that it leaves removed
+
+Those are in order of name, and `CLASH`, `RENUMBER` and `HELD` follow as for one edit. The repair never changes a frozen identity, or one that the batch gave by `ADD` or `NUMBER`. NOTES.md says which of the other cells give way.
 
 ## What's proved
 **Of every saved change,** including those of commands that are added later:
@@ -100,10 +114,17 @@ The second and third are also checked as each change is saved. The first and las
 - An edit that gets `OK` has changed just its own setting of its own cell.
 - An edit gets `OK` if its cell exists (or for `ADD`, doesn't), it would leave no clash, it doesn't renumber a frozen cell and there's room. An `ADD` with no identity gets `OK` if it would with any.
 - A held edit changes no cell and no freeze, and closes nobody else's proposal. Its proposal has the edit as it was asked, and at least one clash, all of which the edit really would leave. The repair leaves alone the cells that are frozen, and the identity that an `ADD` or a `NUMBER` gave.
-- `ACCEPT` closes the proposal, and leaves the proposal's cell as proposed and each renumbered cell with its new identity. Nothing else changes, and each of those cells was still as the proposal found it.
-- If those cells are as it found them, none that it renumbers is frozen and there's room, `ACCEPT` is only refused for clashes that it really would leave.
+- `ACCEPT` closes the proposal, and leaves the proposal's cells as proposed and each renumbered cell with its new identity. Nothing else changes, and each of those cells was still as the proposal found it.
+- If those cells are as it found them, none that it renumbers or removes is frozen and there's room, `ACCEPT` is only refused for clashes that it really would leave.
 - `REMOVE`, `FREEZE`, `THAW` and `REJECT` succeed exactly when they should, and change just their own cell, freeze or proposal. A freeze ends only when its engineer thaws that cell.
 - A request runs only after its connection's token was found valid, and for that token's engineer. A connection doesn't fetch the network before then. A command is one change to the store, and its `OK` or `HELD` is the reply that the store hands back once it has saved that change.
+
+**Of a batch:**
+- While it's open, its connection saves nothing. It gains just the edits that are reported as queued, and `COMMIT` runs all of them as one change, or none if it's spoiled. Any refusal spoils it, unless the line is a read. Telling which lines are reads is only tested.
+- A batch that gets `OK` has left each cell as its edits say, and changed no other cell, no freeze and no proposal.
+- It's only held, or refused with `CLASH` lines, if its end state has a clash, and each of those clashes is one that it has. None comes from an identity that the server picked.
+- A held batch changes no cell and no freeze, and closes nobody else's proposal. Its proposal has each cell that it names, as its edits say. The repair leaves frozen and given identities alone.
+- It's refused if one of its edits can't be made in its turn. Otherwise the only refusals are `full`, `exhausted` and those for a clash. That `full` and `exhausted` are only given when they should be, and that a batch with a repair is held and not refused, is only tested.
 
 **Of a mirror** that catches up with a revision:
 - It has exactly that revision's cells in its area and within two hops of one, with their freezes, and exactly the open proposals that concern them.
@@ -112,23 +133,25 @@ The second and third are also checked as each change is saved. The first and las
 **Where the proofs stop.** They take the library on trust, including that its store saves a change whole, discards a refused one and shows only what's on disk, and that it compares tokens correctly. They begin with a parsed request, and don't cover how a proposal or a step is written as lines, or that the connection sends those lines and no others. They say nothing of a call that panics. Their idea of overlap uses the code's table of reaches.
 
 ## What's only tested
-Three engineers' random requests, and two mirrors, are compared line by line with a slow model (src/model.tests). That and plain examples cover:
+Three engineers' random requests and batches, and two mirrors, are compared line by line with a slow model (src/model.tests). That and plain examples cover:
 - The table of reaches, how requests are parsed, how replies and steps are written, and `SHOW`.
 - The reason that a refusal gives, and that a proposal names every cell that's in a clash.
-- That a repair works, renumbers as few cells as possible, picks the numbers that NOTES.md says, and is found whenever freezes allow one and identities are plentiful. Whether it works is checked again at each `ACCEPT`.
+- That a repair works, renumbers as few cells as possible (or for a batch, those whose turn it is), picks the numbers that NOTES.md says, and is found whenever freezes allow one and identities are plentiful. Whether it works is checked again at each `ACCEPT`.
 - That a refusal only blames a freeze if thawing leads to a repair, even where identities run out (src/crowded.tests).
-- The limit of 20 open proposals.
+- The limits of 20 open proposals and 1,000 edits, and the order of a batch's lines and of its new cells' numbers.
 
 The whole server is run on a simulated network and disk (src/main.tests), or for real, to cover:
 - That a connection's mirror catches up after each change, and that its step is sent whole.
 - Wrong and replaced tokens, that a token isn't sent back, logged or saved, and the time limits on clients.
-- Engineers acting at once, and that a confirmed change survives a crash or a power failure.
+- Engineers acting at once, and that a confirmed change survives a crash or a power failure, which never leaves part of a batch.
+- That a folder from before there were batches opens (test/old_data.py).
 - Size, and the limit of 10,000 cells. test/largest.py runs that many, a repair of 502 and 100 viewers. An edit then takes a few milliseconds, or up to about a quarter of a second if it has to wait for the mirrors, and a mirror follows within about half a second.
+- Batches of 1,000 edits on a full network (test/largest_batch.py). Moving 1,000 cells onto others takes about 0.2 s, and a repair of 9,481 cells about a second. Other requests wait meanwhile. Mirrors also scan every open proposal, so with 60 of that size and 100 viewers, they follow an edit in about 1.5 s.
 - That no area costs much more to mirror than the whole network (test/mirror_cost.py), and that viewers of large proposals fit in memory (test/viewer_memory.py). Each needs up to 5 MB.
 
 ## The code
 - **cells**, **coverage** and **clashes** define a cell, overlap and a clash. Only **network** can change a cell.
-- **repair** searches for renumberings, and **proposals** holds them.
+- **edits** works out where an edit or a batch ends. **repair** and **batch_repair** search for renumberings, and **proposals** holds them.
 - **areas** and **mirror** work out what each viewer is sent, and **groups** searches for overlaps for them.
-- **requests** parses a line, **commands** carries it out, and **replies** writes the answer or the **refusal**. **promises** defines the terms of the commands' claims.
+- **requests** parses a line, **batches** queues it if a batch is open, **commands** carries it out, and **replies** writes the answer or the **refusal**. **promises** defines the terms of the commands' claims.
 - **state** has what's saved, **talk** handles a connection, and **main** starts the server.
