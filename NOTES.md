@@ -1,11 +1,11 @@
 # Notes
 
 ## Open questions about the spec
-- **Should a malformed `COMMIT` end its batch?** The ticket says that `COMMIT` ends a batch whatever its reply, and that any refusal spoils one. Here `COMMIT now` or `CANCEL all` gets `ERR arguments`, and leaves the batch open and spoiled. If it ended the batch, a script's later edits would be made one at a time.
+- **Should anyone be able to rename a frozen cell?** The ticket doesn't mention freezes, and says that a rename changes nothing but the name. So here anyone can, and the freeze goes with the cell, which keeps rule 2. But the tester then has to `THAW` it by its new name, and a new cell can take the old name with another number. If tests find their cells by name, `ERR frozen` would be safer.
 
 ## Rules that must always hold
 1. No accepted change leaves two neighbors, or two neighbors of one cell, with the same number.
-2. A cell that's frozen for my test keeps its number until I thaw it.
+2. A cell that's frozen for my test keeps its number until I thaw it, whatever it's renamed to.
 3. Accepting a repair does exactly what was proposed, or nothing. It's checked against the network as it is then, and is refused if a cell that it changes now differs from how it found it.
 4. I never see half of a repair: it reaches my mirror as one step.
 5. My mirror has every cell in my area, and every outside cell within two hops of one, as they are now.
@@ -13,6 +13,8 @@
 7. A batch changes all of its cells or none, even across a crash, and no viewer sees part of one.
 8. A batch that gets `OK` has left each cell as its edits say, and changed no other.
 9. A batch is never held or refused for a clash that its end state doesn't have.
+10. A rename changes nothing about the cell but its name, and changes no other cell.
+11. No viewer sees a renamed cell under both names or under neither, and no crash leaves it so.
 
 ## Rules that the owner has settled
 - Only cells on one channel are neighbors. So two cells may share a number even if a cell on another channel overlaps both.
@@ -24,6 +26,10 @@
 - A repair can be accepted after its clash has gone, and still renumbers as proposed.
 - A repair never goes back on a choice. If the cell that should give way has no free number, the reply is `ERR exhausted`, even if the cell that shares its number has one.
 - Saved cells aren't checked at startup. A release with longer reaches would start with any clashes that those cause, and show each only when one of its cells is edited.
+- A malformed `COMMIT` or `CANCEL` leaves its batch open and spoiled.
+- A renamed cell's old name is free at once, and a rename takes no room.
+- Open proposals go on naming cells as they did. One that would change a renamed cell is stale, as if the cell had been removed, until it has its name back.
+- Inside a batch, `RENAME` gets `ERR batch` and spoils it.
 
 ## Other rules
 - A repair never changes the number that an `ADD` or a `NUMBER` gave. After any other single edit, the edited cell gives way first, unless it's frozen or no number is free for it.
@@ -36,6 +42,8 @@
 - A proposal's id is the revision that saved it. An engineer can have 20 open, and another closes their oldest.
 - A proposal concerns a mirror if it would put one of its cells in the area, or if one of its cells or either cell of a clash is mirrored.
 - A cell has one freeze at a time, which outlasts connections and restarts. To thaw a cell for an engineer who has left, give their name a new token.
+- Proposals only know cells by name. So a mirror loses a proposal that only concerned it by a cell's old name, and a cell that takes that name, with the same settings, counts as the one that the proposal found.
+- A rename isn't checked for clashes, since it can't bring one in.
 - One step may cover several changes, if they come in a burst or the client reads slowly. After the first step, none is sent unless the mirror differs.
 - A client's mirror is sent that client's own change before the reply to its next request.
 - A client has a minute to sign in, and may then stay silent for ever. It's disconnected if it takes over 30 seconds to finish a line, or reads nothing of what it's sent for a minute.
