@@ -101,7 +101,8 @@ fn Batch.queue(edit self, command: Command) {
   next = match command {
     :change(name, change) => Edit { name, change }
     :remove(name) => Edit { name, change: none }
-    :freeze(_, _) | :thaw(_) | :accept(_) | :reject(_) | :commit(_) => fail Refusal.batch
+    :rename(_, _) | :freeze(_, _) | :thaw(_) | :accept(_) | :reject(_) | :commit(_) =>
+      fail Refusal.batch
   }
 
   if @edits.size >= max_edits { fail Refusal.large }

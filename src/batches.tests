@@ -22,6 +22,8 @@ test "any refusal spoils a batch, which stays open until it's committed" {
     ("COMMIT now", "ERR arguments"),
     ("CANCEL all", "ERR arguments"),
     ("BEGIN", "ERR batch"),
+    ("RENAME a b", "ERR batch"),
+    ("RENAME a x/y", "ERR bad name"),
     ("FREEZE a t", "ERR batch"),
     ("THAW a", "ERR batch"),
     ("ACCEPT 1", "ERR batch"),

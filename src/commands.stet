@@ -121,6 +121,7 @@ pub fn run(edit state: State, engineer: Name, command: Command) -> Text {
   match command {
     :change(name, change) => return change_cell(edit state, engineer, name, change)
     :remove(name) => state.network.remove(name)
+    :rename(name, new_name) => state.network.rename(name, new_name)
     :freeze(name, test_name) => state.network.freeze(name, Freeze { engineer, test_name })
     :thaw(name) => state.network.thaw(name, engineer)
     :accept(id) => state.network.apply(state.proposals.close(id).updates())

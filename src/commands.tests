@@ -161,3 +161,55 @@ test "an engineer's 21st proposal closes their own oldest" {
 
   expect state.proposals.open.all().keys() == [4] + List.filled_by(20, i => 6 + i)
 }
+
+// ## Renames
+
+test "a rename is refused for its form, then for a missing cell, then for a name that's in use" {
+  var state = state_after(["ADD a 0 0 0 1 7", "ADD b 100 0 0 1 8"])
+  expect ask(edit state, "RENAME z {each("b", "z")}") == "ERR missing z"
+  expect ask(edit state, "RENAME a b") == "ERR exists b"
+  expect ask(edit state, "RENAME a a") == "ERR exists a"
+  expect ask(edit state, each("RENAME a x/y", "RENAME z x/y", "RENAME x/y b")) == "ERR bad name"
+  expect ask(edit state, "RENAME a") == "ERR arguments"
+  expect ask(edit state, "RENAME a A") == "OK 3"
+}
+
+test "a renamed cell keeps its settings, and its old name is free" {
+  var state = state_after(["ADD a 1 2 3 4 5", "RENAME a gate"])
+  expect ask(edit state, "SHOW gate") == "CELL gate 1 2 3 4 5\nOK 2"
+  request = each("SHOW a", "MOVE a 1 1", "REMOVE a", "RENAME a b", "FREEZE a t1", "THAW a")
+  expect ask(edit state, request) == "ERR missing a"
+  expect ask(edit state, "ADD a 5000 0 0 1 7") == "OK 3"
+}
+
+test "a freeze goes with its cell, whoever renames it" {
+  var state = state_after(["ADD a 0 0 0 1 7", "FREEZE a t1"])
+  expect ask(edit state, "RENAME a gate", "bo") == "OK 3"
+  expect ask(edit state, "SHOW gate") == "CELL gate 0 0 0 1 7 frozen ann t1\nOK 3"
+  request = each("NUMBER gate 8", "REMOVE gate", "THAW gate")
+  expect ask(edit state, request, "bo") == "ERR frozen gate"
+  expect ask(edit state, "ADD b 100 0 0 1 7") == "CLASH 7 b gate\nERR frozen gate"
+
+  expect ask(edit state, "ADD a 5000 0 0 1 8") == "OK 4"
+  expect ask(edit state, "THAW a") == "ERR thawed a"
+  expect ask(edit state, "THAW gate") == "OK 5"
+}
+
+test "a proposal is stale while a cell that it changes has another name" {
+  var state = state_after(["ADD w 0 0 0 1 7", "ADD e 300 0 0 1 7", "ADD hub 150 900 0 1 0"])
+  expect ask(edit state, "MOVE hub 150 0").ends_with("RENUMBER w 1\nHELD 4")
+  (name, new_name) = each(("w", "west"), ("hub", "middle"))
+  expect ask(edit state, "RENAME {name} {new_name}") == "OK 5"
+  expect ask(edit state, "ACCEPT 4") == "ERR stale {name}"
+  expect ask(edit state, "RENAME {new_name} {name}") == "OK 6"
+  expect ask(edit state, "RENAME e east") == "OK 7"
+  expect ask(edit state, "ACCEPT 4") == "OK 8"
+  expect ask(edit state, "SHOW hub") == "CELL hub 150 0 0 1 0\nNEIGHBOR east 7\nNEIGHBOR w 1\nOK 8"
+}
+
+test "a proposal to add a cell doesn't replace one that was renamed to its name" {
+  var state = state_after(["ADD a 0 0 0 1 7", "ADD far 900 0 0 1 7"])
+  expect ask(edit state, "ADD b 0 0 0 1 7").ends_with("HELD 3")
+  expect ask(edit state, "RENAME far b") == "OK 4"
+  expect ask(edit state, "ACCEPT 3") == "ERR stale b"
+}

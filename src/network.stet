@@ -166,6 +166,20 @@ pub fn Network.remove(edit self, name: Name) {
   @cells.remove(name)
 }
 
+// The cell's freeze goes with it, or a rename would be a way to renumber a frozen cell.
+pub fn Network.rename(edit self, name: Name, new_name: Name) {
+  cell = @cell(name)
+  if @cells.has(new_name) { fail Refusal.exists(new_name) }
+  if @freezes.has(new_name) { panic("a name that has no cell has no freeze") }
+
+  @cells.remove(name)
+  @cells.insert(new_name, cell)
+  if @freezes.get(name) is some(freeze) {
+    @freezes.remove(name)
+    @freezes.insert(new_name, freeze)
+  }
+}
+
 // ## Freezes
 
 pub fn Network.freeze(edit self, name: Name, freeze: Freeze) {

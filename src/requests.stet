@@ -10,6 +10,7 @@ pub type Request = show(Name) | watch(Area) | unwatch | command(Command) | begin
 pub type Command =
   | change(name: Name, change: Change)
   | remove(name: Name)
+  | rename(name: Name, new_name: Name)
   | freeze(name: Name, test_name: Name)
   | thaw(name: Name)
   | accept(ProposalId)
@@ -28,8 +29,8 @@ pub type Change =
   | set_identity(Identity)
 
 const verbs: List<Text> = [
-  "SHOW", "WATCH", "UNWATCH", "ADD", "MOVE", "POWER", "TUNE", "NUMBER", "REMOVE", "FREEZE", "THAW",
-  "ACCEPT", "REJECT", "BEGIN", "COMMIT", "CANCEL",
+  "SHOW", "WATCH", "UNWATCH", "ADD", "MOVE", "POWER", "TUNE", "NUMBER", "REMOVE", "RENAME",
+  "FREEZE", "THAW", "ACCEPT", "REJECT", "BEGIN", "COMMIT", "CANCEL",
 ]
 
 pub fn parse(line: [u8]) -> Request {
@@ -47,6 +48,7 @@ pub fn parse(line: [u8]) -> Request {
     ["TUNE", name, channel] => change_to(name, :set_channel(parse_channel(channel)))
     ["NUMBER", name, identity] => change_to(name, :set_identity(parse_identity(identity)))
     ["REMOVE", name] => :command(:remove(parse_name(name)))
+    ["RENAME", name, new_name] => :command(:rename(parse_name(name), parse_name(new_name)))
     ["FREEZE", name, test_name] => :command(:freeze(parse_name(name), parse_name(test_name)))
     ["THAW", name] => :command(:thaw(parse_name(name)))
     ["ACCEPT", id] => :command(:accept(parse_number(id, "proposal")))

@@ -1,6 +1,7 @@
 // The stored data, and the rules that every change to it has to follow.
 import server/saved_state
 import server/store
+import ./cells { Name }
 import ./network { Network }
 import ./proposals { Proposals }
 
@@ -25,7 +26,11 @@ pub State is saved_state.Stored {
   fn rules(before: State, after: State, edit tx: saved_state.Tx) {
     frozen_cells_are_kept = after.network.cells.all_changes(
       before.network.cells,
-      (name, was, now) => was?.identity == now?.identity or not before.network.freezes.has(name),
+      (name, was, now) => {
+        was?.identity == now?.identity
+          or not before.network.freezes.has(name)
+          or is_renamed(before.network, after.network, name)
+      },
     )
     kept = tx.keeps_rule("a frozen cell is never renumbered or removed", frozen_cells_are_kept)
     proved require kept
@@ -52,4 +57,17 @@ pub State is saved_state.Stored {
       proved require if before.proposals.are_as_shown() { after.proposals.are_as_shown() }
     }
   }
+}
+
+// Whether the cell and its freeze have both left this name, and are unchanged under one that was
+// free.
+fn is_renamed(before: Network, after: Network, name: Name) -> Bool {
+  if after.cells.has(name) or after.freezes.has(name) { return false }
+  (cell, freeze) = (before.cells.get(name), before.freezes.get(name))
+  is_lost = after.cells.all_changes(
+    before.cells,
+    (other, was, now) => was is not none or now != cell or after.freezes.get(other) != freeze,
+  )
+
+  not is_lost
 }

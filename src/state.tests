@@ -16,6 +16,26 @@ test "a frozen cell can't be renumbered or removed, even by a change that thaws 
   expect is_saved(before, after) == is_allowed
 }
 
+test "a frozen cell can only leave its name for a free one, with its settings and its freeze" {
+  before = state_after(["ADD a 0 0 0 1 7", "ADD b 900 0 0 1 7", "FREEZE a t1"])
+  (requests, is_allowed) = each(
+    ("RENAME a c", true),
+    ("RENAME a c, THAW c", false),
+    ("RENAME a c, THAW c, FREEZE c t2", false),
+    ("RENAME a c, THAW c, NUMBER c 8, FREEZE c t1", false),
+    ("RENAME a c, THAW c, REMOVE c", false),
+    ("RENAME a c, ADD a 5000 0 0 1 8", false),
+    ("THAW a, REMOVE a, MOVE b 0 0, FREEZE b t1", false),
+  )
+  var after = copy before
+  for request in requests.split_text(", ") {
+    expect ask(edit after, request) == "OK {after.revision}"
+  }
+
+  after.revision = 4  // The requests stand for one change.
+  expect is_saved(before, after) == is_allowed
+}
+
 test "a change can't keep the revision, lower it or skip one" {
   before = state_after(["ADD a 0 0 0 1 7"])
   var after = copy before
