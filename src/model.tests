@@ -225,6 +225,15 @@ fn Model.check_remove(edit self, name: Str, reply: Str) {
   @sites.swap_remove(name)
 }
 
+// The offers are left as they are.
+fn Model.check_rename(edit self, name: Str, new_name: Str, reply: Str) {
+  if not @sites.has(name) { return check_refused(reply, "missing {name}") }
+  if @sites.has(new_name) { return check_refused(reply, "exists {new_name}") }
+  @check_saved(reply)
+  if @sites.swap_remove(name) is some(site) { @sites[new_name] = site }
+  if @frozen.swap_remove(name) is some(hold) { @frozen[new_name] = hold }
+}
+
 fn Model.check_freeze(edit self, name: Str, hold: Hold, reply: Str) {
   if @frozen.has(name) { return check_refused(reply, "frozen {name}") }
   @check_saved(reply)
@@ -450,6 +459,15 @@ fn Model.try_random_batch(edit self, edit state: State, edit rng: random.Rng, lo
   @check_commit(engineer, trial, commit(edit state, lines, engineer))
 }
 
+// Other requests never use the eighth name, so it's often free, and cells often get their own back.
+fn Model.try_random_rename(edit self, edit state: State, edit rng: random.Rng) {
+  names = @sites.keys() + ["c{rng.below(8)}"]
+  (name, new_name) = (names[rng.below(names.size)], "c{rng.below(8)}")
+  reply = ask(edit state, "RENAME {name} {new_name}", engineers[rng.below(3)])
+  @check_rename(name, new_name, reply)
+  if @sites.has(new_name) { @check_show(new_name, ask(edit state, "SHOW {new_name}")) }
+}
+
 // ## Mirrors
 
 // What a client has of each cell, and of each proposal by its id, as the lines that it was sent.
@@ -525,14 +543,20 @@ test "they also agree when some of the requests are batches" (seed: u32) {
   compare_with_model(seed, true)
 }
 
-fn compare_with_model(seed: u32, has_batches: Bool) {
+test "they also agree when cells are renamed" (seed: u32) {
+  compare_with_model(seed, true, has_renames: true)
+}
+
+fn compare_with_model(seed: u32, has_batches: Bool, has_renames: Bool = false) {
   var rng = random.new(u64(seed)), state = State.new(), model = Model {}
   lowest_power = rng.below(51)
   step = grid_step(lowest_power)
   var everything = Viewer(Area { west: -50_000, south: -50_000, east: 50_000, north: 50_000 })
   var corner = Viewer(Area { west: -8 * step, south: -step, east: -5 * step, north: step })
   for _ in 0..150 {
-    if has_batches and rng.below(3) == 0 {
+    if has_renames and rng.below(4) == 0 {
+      model.try_random_rename(edit state, edit rng)
+    } else if has_batches and rng.below(3) == 0 {
       model.try_random_batch(edit state, edit rng, lowest_power)
     } else {
       model.try_random_request(edit state, edit rng, lowest_power)
