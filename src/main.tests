@@ -371,6 +371,42 @@ test "a held batch is mirrored, checked again and kept across a restart as a who
   })
 }
 
+// ## Renames
+
+test "a rename survives a restart" {
+  with_server(() => {
+    expect send("ann", "ADD a 0 0 0 1 7\nADD b 100 0 0 1 8\nRENAME a gate") == "OK 1\nOK 2\nOK 3"
+    send_sigterm()
+    start([])
+    sign_in("cy")
+    expect send("cy", "SHOW gate") == "CELL gate 0 0 0 1 7\nNEIGHBOR b 8\nOK 3"
+    expect send("cy", "SHOW b") == "CELL b 100 0 0 1 8\nNEIGHBOR gate 7\nOK 3"
+    expect send("cy", "SHOW a\nADD a 5000 0 0 1 7") == "ERR missing a\nOK 4"
+  })
+}
+
+test "a rename is one step for a mirror that has the cell, and none for another" {
+  with_server(() => {
+    _ = send("ann", "ADD p 0 0 0 1 1\nADD q 150 0 0 1 2\nADD r 300 0 0 1 3\nADD s 450 0 0 1 4")
+    expect send("bo", "WATCH -10 -10 10 10")
+      == "OK 4\nSTEP 4\nCELL p 0 0 0 1 1\nCELL q 150 0 0 1 2\nCELL r 300 0 0 1 3\nEND"
+    expect send("ann", "RENAME s t") == "OK 5"
+    expect receive("bo") == ""
+    expect send("ann", "RENAME r far") == "OK 6"
+    expect receive("bo") == "STEP 6\nCELL far 300 0 0 1 3\nGONE CELL r\nEND"
+  })
+}
+
+test "a batch can't rename a cell, and misses one that was renamed before its COMMIT" {
+  with_server(() => {
+    expect send("ann", "ADD a 0 0 0 1 1") == "OK 1"
+    expect send("ann", "BEGIN\nRENAME a b\nCOMMIT") == "OK 1\nERR batch\nERR spoiled"
+    queue("ann", "MOVE a 5 5")
+    expect send("bo", "RENAME a b") == "OK 2"
+    expect send("ann", "COMMIT\nSHOW b") == "ERR missing a\nCELL b 0 0 0 1 1\nOK 2"
+  })
+}
+
 // ## Races and failures
 
 // Sends the two requests at once, and returns the last line of Ann's reply and of Bo's.
@@ -410,6 +446,29 @@ test "of two batches that are committed at once, the second is tried on what the
     } else {
       expect replies == ("ERR missing old", "OK 4")
       expect mirror == "OK 4\nSTEP 4\nCELL a 0 0 0 1 7\nCELL b 900 50 0 1 7\nEND"
+    }
+  })
+}
+
+test "of two renames of one cell, or to one name, only the first is made" {
+  with_server(() => {
+    expect send("ann", "ADD a 0 0 0 1 7\nADD b 900 0 0 1 7") == "OK 1\nOK 2"
+    (request, refusal) = each(("RENAME a y", "ERR missing a"), ("RENAME b x", "ERR exists x"))
+    replies = race("RENAME a x", request)
+    expect replies == ("OK 3", refusal) or replies == (refusal, "OK 3")
+  })
+}
+
+test "a change of power or a freeze that races a rename is kept or refused, and never undone" {
+  with_server(() => {
+    expect send("ann", "ADD a 0 0 0 1 7") == "OK 1"
+    (request, changed) = each(("POWER a 3", "3 1 7"), ("FREEZE a t1", "0 1 7 frozen bo t1"))
+    replies = race("RENAME a gate", request)
+    shown = send("bo", "SHOW gate")
+    if replies.1 == "OK 2" {
+      expect replies.0 == "OK 3" and shown == "CELL gate 0 0 {changed}\nOK 3"
+    } else {
+      expect replies == ("OK 2", "ERR missing a") and shown == "CELL gate 0 0 0 1 7\nOK 2"
     }
   })
 }
@@ -579,6 +638,26 @@ test "whatever fails, a batch is saved whole or not at all, and is kept if anyon
     after = send("cy", "WATCH 0 0 2000 0")
     if after != before or reply == "OK {revision}" or pushed != "" {
       expect after == "OK {revision}\nSTEP {revision}\n{a}\nCELL b 900 0 0 1 7\n{hub}\nEND"
+    }
+  })
+}
+
+test "whatever fails, a cell and its freeze have one name, and the new one if anyone heard of it" {
+  with_server(() => {
+    expect send("ann", "ADD a 0 0 0 1 7\nFREEZE a t1") == "OK 1\nOK 2"
+    _ = send("bo", "WATCH 0 0 0 0")
+    reply = simulate(() => send("ann", "RENAME a gate"))
+    let_saves_finish()
+    pushed = receive("bo")
+
+    settings = "0 0 0 1 7 frozen ann t1"
+    expect pushed == "" or pushed == "STEP 3\nCELL gate {settings}\nGONE CELL a\nEND"
+
+    sign_in("cy")
+    mirror = send("cy", "WATCH 0 0 0 0")
+    if mirror != "OK 3\nSTEP 3\nCELL gate {settings}\nEND" {
+      expect reply != "OK 3" and pushed == ""
+      expect mirror == "OK 2\nSTEP 2\nCELL a {settings}\nEND"
     }
   })
 }
