@@ -14,11 +14,20 @@ import ./requests { Change, Command, Edit }
 import ./state { State }
 
 pub fn run(edit state: State, engineer: Name, command: Command) -> Text {
-  // A freeze lasts until the engineer who made it thaws that cell.
+  // A freeze lasts until the engineer who made it thaws that cell, whatever it's then called.
   claim every name: Name {
     if succeeds and (old state).network.freezes.row(name) is some(freeze) {
-      state.network.freezes.row(name) == freeze
+      state.network.freezes.row(promises.name_after(command, name)) == freeze
         or (command is :thaw(thawed) and thawed == name and engineer == freeze.engineer)
+    }
+  }
+
+  // A frozen cell still has its identity, under the name that it now has.
+  claim every name: Name {
+    if succeeds
+        and (old state).network.freezes.row(name) is not none
+        and (old state).network.cells.row(name) is some(cell) {
+      state.network.cells.row(promises.name_after(command, name))?.identity == cell.identity
     }
   }
 
@@ -87,6 +96,17 @@ pub fn run(edit state: State, engineer: Name, command: Command) -> Text {
       succeeds or fails :full | :exhausted(_) | :clash(_) | :unrepairable(_, _)
     } else {
       fails
+    }
+  }
+
+  // A rename only needs its cell and a free name, and changes nothing but that cell's name.
+  claim if command is :rename(name, new_name) {
+    if (old state).network.cells.row(name) is none {
+      fails :missing(blamed) and blamed == name
+    } else if (old state).network.cells.row(new_name) is not none {
+      fails :exists(blamed) and blamed == new_name
+    } else {
+      succeeds and promises.only_renames(old state, state, name, new_name)
     }
   }
 

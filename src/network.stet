@@ -32,6 +32,11 @@ pub spec fn Network.has_clash(self, hub: Name, a: Name, b: Name) -> Bool {
     and clashes.confuses(middle, first, second)
 }
 
+// No freeze is left on a name that has no cell.
+pub spec fn Network.has_no_stray_freeze(self) -> Bool {
+  every name: Name { @freezes.row(name) is none or @cells.row(name) is not none }
+}
+
 // There's at least one of these clashes, and the network has them all.
 pub spec fn Network.has_all(self, found: [Clash]) -> Bool {
   not found.is_empty() and every clash in found { @has(clash) }

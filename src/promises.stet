@@ -5,7 +5,7 @@ import ./clashes { Clash, confuses }
 import ./coverage { disks_overlap }
 import ./network { Freeze, Network }
 import ./proposals { Proposal, ProposalId, only_renumber }
-import ./requests { Change, Edit }
+import ./requests { Change, Command, Edit }
 import ./state { State }
 
 // ## Edits
@@ -251,6 +251,31 @@ spec fn is_fair_batch_repair(network: Network, proposal: Proposal, edits: [Edit]
     network.freezes.row(update.name) is none
       and planned(network, edits, update.name)?.is_given == false
   }
+}
+
+// ## Renames
+
+// What the cell that had this name is called once the command has succeeded.
+pub spec fn name_after(command: Command, name: Name) -> Name {
+  if command is :rename(renamed, new_name) and renamed == name { new_name } else { name }
+}
+
+// The cell and any freeze are under the new name, as they were under the old one, which has
+// neither. Nothing else has changed, even in a proposal that names the cell.
+pub spec fn only_renames(was: State, now: State, name: Name, new_name: Name) -> Bool {
+  others_are_kept = every other: Name {
+    if other != name and other != new_name {
+      now.network.cells.row(other) == was.network.cells.row(other)
+        and now.network.freezes.row(other) == was.network.freezes.row(other)
+    }
+  }
+
+  others_are_kept
+    and now.network.cells.row(new_name) == was.network.cells.row(name)
+    and now.network.freezes.row(new_name) == was.network.freezes.row(name)
+    and now.network.cells.row(name) is none
+    and now.network.freezes.row(name) is none
+    and identical(now.proposals, was.proposals)
 }
 
 // ## The other commands

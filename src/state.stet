@@ -19,6 +19,7 @@ pub fn State.new() -> State { State {} }
 
 pub proof fn new_state_is_valid() {
   claim State {}.network.is_clash_free()
+  claim State {}.network.has_no_stray_freeze()
   claim State {}.proposals.are_as_shown()
 }
 
@@ -54,6 +55,7 @@ pub State is saved_state.Stored {
     // These are only proved. Testing the first here would repeat the work of `Network.apply`.
     if not tx.skips_proof {
       proved require if before.network.is_clash_free() { after.network.is_clash_free() }
+      proved require if before.network.has_no_stray_freeze() { after.network.has_no_stray_freeze() }
       proved require if before.proposals.are_as_shown() { after.proposals.are_as_shown() }
     }
   }
