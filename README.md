@@ -54,6 +54,7 @@ A request is one line of words, of at most 1,024 bytes. Positions are whole mete
 | `ADD cell x y power channel [identity]` | Adds a cell. Without an identity, it gets a free one |
 | `MOVE cell x y`, `POWER cell power`, `TUNE cell channel`, `NUMBER cell identity` | Changes one setting |
 | `REMOVE cell` | Removes a cell |
+| `RENAME cell name` | Gives a cell a name that isn't in use. It keeps its settings and any freeze, and its old name is free at once |
 | `FREEZE cell test`, `THAW cell` | Protects a cell's identity, until the same engineer thaws it |
 | `ACCEPT proposal` | Checks a proposal again, and makes its edit and its repair as one change |
 | `REJECT proposal` | Closes a proposal |
@@ -70,8 +71,10 @@ Replies come in order, and each ends with a line that begins with `OK`, `HELD` o
 A mirror has the cells in its area, the outside cells within two hops of one, and the open proposals that concern them. It's updated by *steps*, which come between replies. A step runs from `STEP revision` to `END`, and a client should apply it whole. It can hold a proposal's lines, and these:
 
     CELL cell x y power channel identity [frozen engineer test]
-    GONE CELL cell                                        removed, or no longer affects the area
+    GONE CELL cell                                        removed, renamed, or no longer affects the area
     GONE PROPOSAL id                                      closed, or no longer concerns the area
+
+A renamed cell's `GONE CELL` and its new `CELL` line come in one step. Open proposals keep the old name, so one that would change that cell is stale until it has its name back.
 
 | `ERR …` | Why |
 |-|-|
@@ -91,7 +94,7 @@ A mirror has the cells in its area, the outside cells within two hops of one, an
 A refused request changes nothing that's saved. But after `ERR down`, or no reply, a change may have been saved, or may still be on its way to the disk, so look before you send it again.
 
 ## Batches
-After `BEGIN`, each `ADD`, `MOVE`, `POWER`, `TUNE`, `NUMBER` or `REMOVE` is only checked for its form, and gets `OK queued N`. A batch holds 1,000 edits. It reserves nothing, nobody sees it, and it's dropped if the connection closes. Inside one, `BEGIN`, `FREEZE`, `THAW`, `ACCEPT` and `REJECT` get `ERR batch`. Any refusal *spoils* it, so that a script can't commit half of its work. But `SHOW`, `WATCH` and `UNWATCH` work on what's saved, and never spoil it.
+After `BEGIN`, each `ADD`, `MOVE`, `POWER`, `TUNE`, `NUMBER` or `REMOVE` is only checked for its form, and gets `OK queued N`. A batch holds 1,000 edits. It reserves nothing, nobody sees it, and it's dropped if the connection closes. Inside one, `BEGIN`, `RENAME`, `FREEZE`, `THAW`, `ACCEPT` and `REJECT` get `ERR batch`. Any refusal *spoils* it, so that a script can't commit half of its work. But `SHOW`, `WATCH` and `UNWATCH` work on what's saved, and never spoil it.
 
 `COMMIT` ends the batch, whatever its reply. It tries the edits in order, on the network as it is then. The first that names a missing cell, adds an existing one, or would renumber or remove a frozen one refuses the batch. Only the end state is checked for room and for clashes, and added cells that have no identity get theirs there. With no clash, the batch is saved as one revision. Otherwise it's held as one proposal, which is accepted, rejected and mirrored as a whole:
 
@@ -104,11 +107,12 @@ Those are in order of name, and `CLASH`, `RENUMBER` and `HELD` follow as for one
 ## What's proved
 **Of every saved change,** including those of commands that are added later:
 - A new network has no clash, and no change brings one in.
-- No change renumbers or removes a frozen cell.
+- No change renumbers or removes a frozen cell. It can only leave its name for a free one, with the same settings and freeze.
 - Each change adds one to the revision. A proposal's id is the revision that saved it, and the proposal never changes.
 - A proposal's repair changes nothing but identities, and names no cell twice.
+- No freeze is left on a name that has no cell.
 
-The second and third are also checked as each change is saved. The first and last aren't, and hold for data that began as this server's empty network.
+The second and third are also checked as each change is saved. The others aren't, and hold for data that began as this server's empty network.
 
 **Of the commands:**
 - An edit that gets `OK` has changed just its own setting of its own cell.
@@ -116,7 +120,8 @@ The second and third are also checked as each change is saved. The first and las
 - A held edit changes no cell and no freeze, and closes nobody else's proposal. Its proposal has the edit as it was asked, and at least one clash, all of which the edit really would leave. The repair leaves alone the cells that are frozen, and the identity that an `ADD` or a `NUMBER` gave.
 - `ACCEPT` closes the proposal, and leaves the proposal's cells as proposed and each renumbered cell with its new identity. Nothing else changes, and each of those cells was still as the proposal found it.
 - If those cells are as it found them, none that it renumbers or removes is frozen and there's room, `ACCEPT` is only refused for clashes that it really would leave.
-- `REMOVE`, `FREEZE`, `THAW` and `REJECT` succeed exactly when they should, and change just their own cell, freeze or proposal. A freeze ends only when its engineer thaws that cell.
+- `REMOVE`, `FREEZE`, `THAW` and `REJECT` succeed exactly when they should, and change just their own cell, freeze or proposal. A freeze ends only when its engineer thaws that cell, whatever it's then called.
+- `RENAME` is refused as `missing` if there's no such cell, or else as `exists` if the new name is in use, and otherwise gets `OK`, however full the network is. The cell and any freeze are then unchanged under the new name, and gone from the old one. No other cell, no other freeze and no proposal changes.
 - A request runs only after its connection's token was found valid, and for that token's engineer. A connection doesn't fetch the network before then. A command is one change to the store, and its `OK` or `HELD` is the reply that the store hands back once it has saved that change.
 
 **Of a batch:**
@@ -133,7 +138,7 @@ The second and third are also checked as each change is saved. The first and las
 **Where the proofs stop.** They take the library on trust, including that its store saves a change whole, discards a refused one and shows only what's on disk, and that it compares tokens correctly. They begin with a parsed request, and don't cover how a proposal or a step is written as lines, or that the connection sends those lines and no others. They say nothing of a call that panics. Their idea of overlap uses the code's table of reaches.
 
 ## What's only tested
-Three engineers' random requests and batches, and two mirrors, are compared line by line with a slow model (src/model.tests). That and plain examples cover:
+Three engineers' random requests, renames and batches, and two mirrors, are compared line by line with a slow model (src/model.tests). That and plain examples cover:
 - The table of reaches, how requests are parsed, how replies and steps are written, and `SHOW`.
 - The reason that a refusal gives, and that a proposal names every cell that's in a clash.
 - That a repair works, renumbers as few cells as possible (or for a batch, those whose turn it is), picks the numbers that NOTES.md says, and is found whenever freezes allow one and identities are plentiful. Whether it works is checked again at each `ACCEPT`.
@@ -143,10 +148,11 @@ Three engineers' random requests and batches, and two mirrors, are compared line
 The whole server is run on a simulated network and disk (src/main.tests), or for real, to cover:
 - That a connection's mirror catches up after each change, and that its step is sent whole.
 - Wrong and replaced tokens, that a token isn't sent back, logged or saved, and the time limits on clients.
-- Engineers acting at once, and that a confirmed change survives a crash or a power failure, which never leaves part of a batch.
+- Engineers acting at once, and that a confirmed change survives a crash or a power failure, which never leaves part of a batch, or a renamed cell under both names or neither.
 - That a folder from before there were batches opens (test/old_data.py).
 - Size, and the limit of 10,000 cells. test/largest.py runs that many, a repair of 502 and 100 viewers. An edit then takes a few milliseconds, or up to about a quarter of a second if it has to wait for the mirrors, and a mirror follows within about half a second.
 - Batches of 1,000 edits on a full network (test/largest_batch.py). Moving 1,000 cells onto others takes about 0.2 s, and a repair of 9,481 cells about a second. Other requests wait meanwhile. Mirrors also scan every open proposal, so with 60 of that size and 100 viewers, they follow an edit in about 1.5 s.
+- Renaming every cell of a full network while a viewer watches (test/largest_rename.py). The 10,000 renames take about 3 s.
 - That no area costs much more to mirror than the whole network (test/mirror_cost.py), and that viewers of large proposals fit in memory (test/viewer_memory.py). Each needs up to 5 MB.
 
 ## The code
