@@ -107,32 +107,37 @@ Those are in order of name, and `CLASH`, `RENUMBER` and `HELD` follow as for one
 ## What's proved
 **Of every saved change,** including those of commands that are added later:
 - A new network has no clash, and no change brings one in.
-- No change renumbers or removes a frozen cell. It can only leave its name for a free one, with the same settings and freeze.
+- No change renumbers or removes a frozen cell. It may be renamed, and then keeps its settings and its freeze. Another cell can then take its old name, with any identity.
 - Each change adds one to the revision. A proposal's id is the revision that saved it, and the proposal never changes.
 - A proposal's repair changes nothing but identities, and names no cell twice.
-- No freeze is left on a name that has no cell.
+- Every freeze is on a cell that exists.
 
-The second and third are also checked as each change is saved. The others aren't, and hold for data that began as this server's empty network.
+The rules on frozen identities, revisions and unchanging proposals are also checked as each change is saved. The others rely on the server starting with data that already obeys them, which isn't checked.
 
 **Of the commands:**
 - An edit that gets `OK` has changed just its own setting of its own cell.
 - An edit gets `OK` if its cell exists (or for `ADD`, doesn't), it would leave no clash, it doesn't renumber a frozen cell and there's room. An `ADD` with no identity gets `OK` if it would with any.
-- A held edit changes no cell and no freeze, and closes nobody else's proposal. Its proposal has the edit as it was asked, and at least one clash, all of which the edit really would leave. The repair leaves alone the cells that are frozen, and the identity that an `ADD` or a `NUMBER` gave.
-- `ACCEPT` closes the proposal, and leaves the proposal's cells as proposed and each renumbered cell with its new identity. Nothing else changes, and each of those cells was still as the proposal found it.
-- If those cells are as it found them, none that it renumbers or removes is frozen and there's room, `ACCEPT` is only refused for clashes that it really would leave.
-- `REMOVE`, `FREEZE`, `THAW` and `REJECT` succeed exactly when they should, and change just their own cell, freeze or proposal. A freeze ends only when its engineer thaws that cell, whatever it's then called.
+- A held edit changes no cell and no freeze, and closes nobody else's proposal. Its proposal has the edit as it was asked, and lists one or more clashes, each of which the edit really would leave. The repair leaves alone the cells that are frozen, and the identity that an `ADD` or a `NUMBER` gave.
+- An `ACCEPT` that gets `OK` has made the proposal's edits and renumberings, closed it, and changed nothing else.
+- `ACCEPT` is refused if a cell that it would change isn't as the proposal recorded it. For the cells that a single edit's repair renumbers, it's only tested that the proposal recorded them correctly.
+- Otherwise an open proposal is only refused if it would renumber or remove a frozen cell, if there's no room, or for clashes that it really would leave.
+- `REMOVE` and `FREEZE` succeed exactly when the cell exists and isn't frozen, `THAW` when that engineer froze it, and `REJECT` when the proposal is open. Each changes just its own cell, freeze or proposal.
+- A freeze ends only when its engineer thaws that cell, whatever it's then called.
 - `RENAME` is refused as `missing` if there's no such cell, or else as `exists` if the new name is in use, and otherwise gets `OK`, however full the network is. The cell and any freeze are then unchanged under the new name, and gone from the old one. No other cell, no other freeze and no proposal changes.
-- A request runs only after its connection's token was found valid, and for that token's engineer. A connection doesn't fetch the network before then. A command is one change to the store, and its `OK` or `HELD` is the reply that the store hands back once it has saved that change.
+- A request runs only after its connection's token was found valid, and for that token's engineer. A connection doesn't read the network before then.
+- A command is saved as one change, and only then gets its `OK` or `HELD`.
 
 **Of a batch:**
-- While it's open, its connection saves nothing. It gains just the edits that are reported as queued, and `COMMIT` runs all of them as one change, or none if it's spoiled. Any refusal spoils it, unless the line is a read. Telling which lines are reads is only tested.
+- While it's open, its connection saves nothing. `COMMIT` runs all of its queued edits as one change, or none if it's spoiled. It's only tested that `BEGIN` opens a batch, that each well-formed edit is queued, and that the connection keeps the batch from one line to the next.
+- Any refusal spoils it, except that of a `SHOW`, `WATCH` or `UNWATCH`. Telling those lines from the others is only tested.
 - A batch that gets `OK` has left each cell as its edits say, and changed no other cell, no freeze and no proposal.
-- It's only held, or refused with `CLASH` lines, if its end state has a clash, and each of those clashes is one that it has. None comes from an identity that the server picked.
+- It's only held, or refused with `CLASH` lines, if its end state has a clash, and each clash that's listed is in that end state. None comes from an identity that the server picked.
 - A held batch changes no cell and no freeze, and closes nobody else's proposal. Its proposal has each cell that it names, as its edits say. The repair leaves frozen and given identities alone.
-- It's refused if one of its edits can't be made in its turn. Otherwise the only refusals are `full`, `exhausted` and those for a clash. That `full` and `exhausted` are only given when they should be, and that a batch with a repair is held and not refused, is only tested.
+- It's refused if an edit, in its turn, names a missing cell, adds an existing one, or would renumber or remove a frozen one. Otherwise it can only be refused as `full` or `exhausted`, or for a clash. It's only tested that `full` and `exhausted` are deserved, and that a batch that can be repaired is held and not refused.
 
 **Of a mirror** that catches up with a revision:
-- It has exactly that revision's cells in its area and within two hops of one, with their freezes, and exactly the open proposals that concern them.
+- It has exactly that revision's cells in its area and within two hops of one, with their freezes.
+- It has exactly the open proposals that would put a cell in its area, or that name a mirrored cell in an edit or as one of a clashing pair. That goes by name, so after a rename a mirror can lose a proposal that can still be accepted.
 - One step, which names that revision, covers the whole difference from what it had before.
 
 **Where the proofs stop.** They take the library on trust, including that its store saves a change whole, discards a refused one and shows only what's on disk, and that it compares tokens correctly. They begin with a parsed request, and don't cover how a proposal or a step is written as lines, or that the connection sends those lines and no others. They say nothing of a call that panics. Their idea of overlap uses the code's table of reaches.
