@@ -63,10 +63,14 @@ class Client:
         for request, reply in zip(requests, self.ask_all(requests)):
             assert reply[-1].startswith("OK"), (request, reply)
 
+    def commit(self, edits):
+        """Sends the edits as a batch, and returns the reply to its COMMIT."""
+        return self.ask_all(["BEGIN"] + edits + ["COMMIT"])[-1]
+
     def watch(self, area):
         assert self.ask(f"WATCH {area}")[-1].startswith("OK")
         self.cells = {}
-        self.read_step()
+        return self.read_step()
 
     def read_step(self):
         step = self.read_through("END")
@@ -76,3 +80,11 @@ class Client:
             elif words[:2] == ["GONE", "CELL"]:
                 del self.cells[words[2]]
         return step
+
+
+def open_proposal_ids():
+    """Returns the ids that a new mirror of everything is sent."""
+    viewer = Client()
+    step = viewer.watch(EVERYWHERE)
+    assert viewer.ask("UNWATCH")[-1].startswith("OK")
+    return sorted(int(line.split()[1]) for line in step if line.startswith("PROPOSAL "))

@@ -1,0 +1,63 @@
+#!/usr/bin/env python3
+"""Has six engineers each propose the largest repair 20 times, and then restarts the server.
+
+It takes a few minutes, so the gate doesn't run it. Run it in an empty folder, with the built
+server's path in PROGRAM and a free port in PORT.
+"""
+import pathlib
+import sys
+
+sys.path.insert(0, str(pathlib.Path(__file__).resolve().parents[1] / "test"))
+from harness import ENGINEERS, Client, open_proposal_ids, running_server
+
+MEMORY = "512M"
+DISTRICTS = range(19)
+
+
+def padded(name):
+    return name.ljust(32, "_")
+
+
+TOWERS = [f"ADD {padded(f't{d}')} {50_000 * d + 2875} 2625 60 1" for d in DISTRICTS]
+
+
+def add_districts():
+    editor = Client()
+    for d in DISTRICTS:
+        sites = [f"{50_000 * d + 250 * (i % 23)} {250 * (i // 23)}" for i in range(500)]
+        adds = [f"ADD {padded(f'c{d}-{i}')} {site} 0 1 7" for i, site in enumerate(sites)]
+        assert editor.commit(adds) == [f"OK {d + 1}"]
+
+
+def propose_towers():
+    """Returns the ids of the proposals that were held."""
+    held = []
+    for engineer in ENGINEERS[:6]:
+        client = Client(engineer)
+        for _ in range(20):
+            *lines, verdict = client.commit(TOWERS)
+            if verdict.startswith("HELD "):
+                held.append(int(verdict.split()[1]))
+            else:
+                assert verdict == "ERR backlog" and len(held) >= 60, (verdict, len(held))
+                assert len(lines) == 19 * 499 and all(line.startswith("CLASH ") for line in lines)
+    return held
+
+
+def main():
+    with running_server(STET_MEMORY=MEMORY) as server:
+        add_districts()
+        held = propose_towers()
+        server.terminate()
+        assert server.wait(30) == 0
+
+    with running_server(STET_MEMORY=MEMORY):
+        client = Client()
+        client.run_all(["ADD y -800000 0 0 2 1"])
+        assert open_proposal_ids() == held
+        client.run_all([f"REJECT {id}" for id in held])
+        assert client.commit(TOWERS)[-1].startswith("HELD ")
+    print(f"{len(held)} were held, and could be rejected after a restart")
+
+
+main()
