@@ -32,6 +32,11 @@ data ProposalV1 { author: Name, request: Update, clashes: List<Clash>, renumberi
 
 pub ProposalV1 is store.Row
 
+// How many lines it's sent as. A single edit is shown on the PROPOSAL line itself.
+pub fn Proposal.line_count(self) -> Size {
+  (if @is_batch { 1 } else { 0 }) + @edits.size + @clashes.size + @renumberings.size
+}
+
 pub fn Proposal.updates(self) -> List<Update> { @edits + @renumberings }
 
 // A RENUMBER line only shows a name and an identity. So a repair mustn't change anything else about
@@ -65,6 +70,9 @@ pub spec fn Proposals.are_as_shown(self) -> Bool {
     if @open.row(id) is some(proposal) { only_renumber(proposal.renumberings, proposal.edits) }
   }
 }
+
+// How many lines the open proposals have between them.
+pub spec fn Proposals.backlog(self) -> Int { @open.sum(proposal => proposal.line_count()) }
 
 // If the author has too many open, this closes their oldest. Refusing the new one would hide its
 // clashes from them.

@@ -57,6 +57,9 @@ pub State is saved_state.Stored {
       proved require if before.network.is_clash_free() { after.network.is_clash_free() }
       proved require if before.network.has_no_stray_freeze() { after.network.has_no_stray_freeze() }
       proved require if before.proposals.are_as_shown() { after.proposals.are_as_shown() }
+
+      // The limit is README.md's. A folder that's already over it can only come down.
+      proved require after.proposals.backlog() <= max(before.proposals.backlog(), 1_200_000)
     }
   }
 }

@@ -9,7 +9,7 @@ import subprocess
 import threading
 
 PORT = int(os.environ["PORT"])
-ENGINEERS = ["ann"] + [f"engineer{i}" for i in range(9)]
+ENGINEERS = ["ann"] + [f"engineer{i}" for i in range(199)]
 MAX_CELLS = 10_000
 EVERYWHERE = "-1000000 -1000000 1000000 1000000"
 

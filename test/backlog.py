@@ -1,0 +1,90 @@
+#!/usr/bin/env python3
+"""Checks that whatever proposals the server has taken, it still serves after a restart."""
+import random
+import shutil
+
+from harness import ENGINEERS, EVERYWHERE, MAX_CELLS, Client, open_proposal_ids, running_server
+
+MEMORY = "512M"  # What README.md says is enough.
+MAX_LINES = 1_200_000
+VIEWERS = 45  # With that memory, the server takes about 50 connections.
+
+
+def name(text):
+    return text.ljust(32, "_")  # As long as a name can be.
+
+
+def add_districts(districts, size):
+    """Returns the cells' names, and edits that would make each district's cells all clash."""
+    editor, names = Client(), []
+    for d in range(districts):
+        sites = {name(f"c{d}-{i}"): f"{50_000 * d + i % 23 * 250} {i // 23 * 250}" for i in range(size)}
+        assert editor.commit([f"ADD {c} {site} 0 1 7" for c, site in sites.items()]) == [f"OK {d + 1}"]
+        names += sites
+    return names, [f"ADD {name(f't{d}')} {50_000 * d + 2875} 2625 60 1" for d in range(districts)]
+
+
+def propose_until_refused(batch):
+    """Each engineer's 21st proposal closes their first. Returns the ids of those that are open."""
+    ids = []
+    for engineer in ENGINEERS:
+        client, own = Client(engineer), []
+        for _ in range(21):
+            *lines, verdict = client.commit(batch)
+            if not verdict.startswith("HELD "):
+                assert verdict == "ERR backlog", verdict
+                assert len(ids + own) == MAX_LINES // size
+                return ids + own
+            own, size = own[-19:] + [int(verdict.split()[1])], len(lines)
+        ids += own
+    raise AssertionError("every proposal was held")
+
+
+def fill_and_freeze(names):
+    editor = Client()
+    rest = [name(f"r{i}") for i in range(MAX_CELLS - len(names))]
+    adds = [f"ADD {cell} {i * 200 - 999_000} -900000 0 262143 503" for i, cell in enumerate(rest)]
+    for at in range(0, len(adds), 1_000):
+        assert editor.commit(adds[at : at + 1_000])[-1].startswith("OK")
+    editor.run_all([f"FREEZE {cell} {cell}" for cell in names + rest])
+    return rest[0]
+
+
+def check_serving(ids, spare):
+    assert open_proposal_ids() == ids
+
+    # These each hold a whole mirror and its first step, since they read no further.
+    viewers = [Client() for _ in range(VIEWERS)]
+    for viewer in viewers:
+        assert viewer.ask(f"WATCH {EVERYWHERE}")[-1].startswith("OK")
+        assert viewer.lines.readline().startswith("STEP")
+
+    editor = Client()
+    editor.run_all([f"THAW {spare}", f"REMOVE {spare}", "ADD y -800000 0 0 2 1"])
+    editor.run_all([f"REJECT {id}" for id in ids])
+
+
+def check_backlog(districts, size, other_edits, is_killed):
+    shutil.rmtree("data", ignore_errors=True)
+    with running_server(STET_MEMORY=MEMORY) as server:
+        names, towers = add_districts(districts, size)
+        others = [f"ADD {name(f'o{i}')} {i * 300} 900000 0 2 1" for i in range(other_edits)]
+        ids = propose_until_refused(towers + others)
+        spare = fill_and_freeze(names)
+        if not is_killed:
+            server.terminate()
+            assert server.wait(30) == 0
+
+    with running_server(STET_MEMORY=MEMORY):
+        check_serving(ids, spare)
+
+
+def main():
+    """Draws how many edits, clashes and renumberings the proposals have."""
+    rng = random.Random(1)
+    for is_killed in [False, True]:
+        check_backlog(rng.randint(1, 4), rng.randint(200, 500), rng.randint(0, 996), is_killed)
+
+
+if __name__ == "__main__":
+    main()
