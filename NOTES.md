@@ -15,6 +15,7 @@
 9. A batch is never held or refused for a clash that its end state doesn't have.
 10. A rename changes nothing about the cell but its name, and changes no other cell.
 11. No viewer sees a renamed cell under both names or under neither, and no crash leaves it so.
+12. With the memory that README.md gives, no requests can leave a server that fails after a restart.
 
 ## Rules that the owner has settled
 - Only cells on one channel are neighbors. So two cells may share a number even if a cell on another channel overlaps both.
@@ -39,7 +40,8 @@
 - An edit or a batch that freezes make unrepairable is refused in the name of a frozen cell whose clash is with another that can't give way. Thawing each cell that's named leads to a proposal. If the identities would run out anyway, the refusal is `ERR exhausted`.
 - A proposal's `CLASH` lines name every cell in a clash, but not every pair of them. A refused `ACCEPT` only shows those around one of its cells.
 - A proposal never changes, so its `CLASH` lines are those at the time that it was made. It reserves nothing, and stays open if an `ACCEPT` is refused.
-- A proposal's id is the revision that saved it. An engineer can have 20 open, and another closes their oldest.
+- A proposal's id is the revision that saved it.
+- A folder that's over the limit on proposals' lines keeps them all. Until it's back under, every new proposal gets `ERR backlog`, even one that's smaller than the one it would close.
 - A proposal concerns a mirror if it would put one of its cells in the area, or if one of its cells or either cell of a clash is mirrored.
 - A cell has one freeze at a time, which outlasts connections and restarts. To thaw a cell for an engineer who has left, give their name a new token.
 - Proposals only know cells by name. So a mirror loses a proposal that only concerned it by a cell's old name, and a cell that takes that name, with the same settings, counts as the one that the proposal found.

@@ -68,6 +68,8 @@ Replies come in order, and each ends with a line that begins with `OK`, `HELD` o
     CLASH identity cell cell [via cell]                   neighbors, or two neighbors of a third
     RENUMBER cell identity                                the repair
 
+An engineer can have 20 proposals open, and another closes their oldest. All open proposals together can have 1,200,000 lines, counted as they're sent, from each `PROPOSAL` to its last `RENUMBER`. An edit or a batch whose proposal would pass that, even once its author's oldest had closed, gets `ERR backlog` and closes none. Accept or reject some to make room.
+
 A mirror has the cells in its area, the outside cells within two hops of one, and the open proposals that concern them. It's updated by *steps*, which come between replies. A step runs from `STEP revision` to `END`, and a client should apply it whole. It can hold a proposal's lines, and these:
 
     CELL cell x y power channel identity [frozen engineer test]
@@ -86,6 +88,7 @@ A renamed cell's `GONE CELL` and its new `CELL` line come in one step. Open prop
 | `stale CELL` | That cell has changed since the proposal was made |
 | `clash` | The proposal would now leave the clashes in the `CLASH` lines before this one, or two identities that a batch gave would clash |
 | `full` | The network would have over 10,000 cells |
+| `backlog` | With this proposal, the open ones would have over 1,200,000 lines. Its `CLASH` lines come first |
 | `batch`, `nobatch` | That isn't allowed inside a batch, or there's no batch open |
 | `large`, `spoiled`, `empty` | The batch already has 1,000 edits, one of its requests was refused, or it has no edits |
 | `hello`, `token`, `unknown`, `long`, `busy` | Not signed in, a wrong token, not a command, too long a line, or too many clients or wrong tokens. The connection is closed |
@@ -111,6 +114,7 @@ Those are in order of name, and `CLASH`, `RENUMBER` and `HELD` follow as for one
 - Each change adds one to the revision. A proposal's id is the revision that saved it, and the proposal never changes.
 - A proposal's repair changes nothing but identities, and names no cell twice.
 - Every freeze is on a cell that exists.
+- No change takes the open proposals over 1,200,000 lines, or adds to them if they're over it already. It's only tested that the count matches the lines that are sent.
 
 The rules on frozen identities, revisions and unchanging proposals are also checked as each change is saved. The others rely on the server starting with data that already obeys them, which isn't checked.
 
@@ -118,6 +122,7 @@ The rules on frozen identities, revisions and unchanging proposals are also chec
 - An edit that gets `OK` has changed just its own setting of its own cell.
 - An edit gets `OK` if its cell exists (or for `ADD`, doesn't), it would leave no clash, it doesn't renumber a frozen cell and there's room. An `ADD` with no identity gets `OK` if it would with any.
 - A held edit changes no cell and no freeze, and closes nobody else's proposal. Its proposal has the edit as it was asked, and lists one or more clashes, each of which the edit really would leave. The repair leaves alone the cells that are frozen, and the identity that an `ADD` or a `NUMBER` gave.
+- Only an edit or a batch that would clash is refused for the backlog, and only if the open proposals would be over the limit.
 - An `ACCEPT` that gets `OK` has made the proposal's edits and renumberings, closed it, and changed nothing else.
 - `ACCEPT` is refused if a cell that it would change isn't as the proposal recorded it. For the cells that a single edit's repair renumbers, it's only tested that the proposal recorded them correctly.
 - Otherwise an open proposal is only refused if it would renumber or remove a frozen cell, if there's no room, or for clashes that it really would leave.
@@ -133,7 +138,7 @@ The rules on frozen identities, revisions and unchanging proposals are also chec
 - A batch that gets `OK` has left each cell as its edits say, and changed no other cell, no freeze and no proposal.
 - It's only held, or refused with `CLASH` lines, if its end state has a clash, and each clash that's listed is in that end state. None comes from an identity that the server picked.
 - A held batch changes no cell and no freeze, and closes nobody else's proposal. Its proposal has each cell that it names, as its edits say. The repair leaves frozen and given identities alone.
-- It's refused if an edit, in its turn, names a missing cell, adds an existing one, or would renumber or remove a frozen one. Otherwise it can only be refused as `full` or `exhausted`, or for a clash. It's only tested that `full` and `exhausted` are deserved, and that a batch that can be repaired is held and not refused.
+- It's refused if an edit, in its turn, names a missing cell, adds an existing one, or would renumber or remove a frozen one. Otherwise it can only be refused as `full` or `exhausted`, or for a clash or the backlog. It's only tested that `full` and `exhausted` are deserved, and that a batch that can be repaired is held and not refused.
 
 **Of a mirror** that catches up with a revision:
 - It has exactly that revision's cells in its area and within two hops of one, with their freezes.
@@ -148,7 +153,7 @@ Three engineers' random requests, renames and batches, and two mirrors, are comp
 - The reason that a refusal gives, and that a proposal names every cell that's in a clash.
 - That a repair works, renumbers as few cells as possible (or for a batch, those whose turn it is), picks the numbers that NOTES.md says, and is found whenever freezes allow one and identities are plentiful. Whether it works is checked again at each `ACCEPT`.
 - That a refusal only blames a freeze if thawing leads to a repair, even where identities run out (src/crowded.tests).
-- The limits of 20 open proposals and 1,000 edits, and the order of a batch's lines and of its new cells' numbers.
+- The limits of 20 open proposals and 1,000 edits, that the backlog is counted after the author's oldest has closed, and the order of a batch's lines and of its new cells' numbers.
 
 The whole server is run on a simulated network and disk (src/main.tests), or for real, to cover:
 - That a connection's mirror catches up after each change, and that its step is sent whole.

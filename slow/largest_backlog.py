@@ -1,5 +1,5 @@
 #!/usr/bin/env python3
-"""Has six engineers each propose the largest repair 20 times, and then restarts the server.
+"""Fills the server with the largest proposals, and with the costliest, and then restarts it.
 
 It takes a few minutes, so the gate doesn't run it. Run it in an empty folder, with the built
 server's path in PROGRAM and a free port in PORT.
@@ -8,24 +8,18 @@ import pathlib
 import sys
 
 sys.path.insert(0, str(pathlib.Path(__file__).resolve().parents[1] / "test"))
+from backlog import MEMORY, check_backlog, name
 from harness import ENGINEERS, Client, open_proposal_ids, running_server
 
-MEMORY = "512M"
 DISTRICTS = range(19)
-
-
-def padded(name):
-    return name.ljust(32, "_")
-
-
-TOWERS = [f"ADD {padded(f't{d}')} {50_000 * d + 2875} 2625 60 1" for d in DISTRICTS]
+TOWERS = [f"ADD {name(f't{d}')} {50_000 * d + 2875} 2625 60 1" for d in DISTRICTS]
 
 
 def add_districts():
     editor = Client()
     for d in DISTRICTS:
         sites = [f"{50_000 * d + 250 * (i % 23)} {250 * (i // 23)}" for i in range(500)]
-        adds = [f"ADD {padded(f'c{d}-{i}')} {site} 0 1 7" for i, site in enumerate(sites)]
+        adds = [f"ADD {name(f'c{d}-{i}')} {site} 0 1 7" for i, site in enumerate(sites)]
         assert editor.commit(adds) == [f"OK {d + 1}"]
 
 
@@ -44,7 +38,7 @@ def propose_towers():
     return held
 
 
-def main():
+def check_largest_proposals():
     with running_server(STET_MEMORY=MEMORY) as server:
         add_districts()
         held = propose_towers()
@@ -58,6 +52,13 @@ def main():
         client.run_all([f"REJECT {id}" for id in held])
         assert client.commit(TOWERS)[-1].startswith("HELD ")
     print(f"{len(held)} were held, and could be rejected after a restart")
+
+
+def main():
+    check_largest_proposals()
+
+    # Each list of these is just over a megabyte, and is given two when it's read back.
+    check_backlog(districts=18, size=490, other_edits=0, is_killed=False)
 
 
 main()

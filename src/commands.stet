@@ -85,7 +85,8 @@ pub fn run(edit state: State, engineer: Name, command: Command) -> Text {
   }
 
   // It's only refused for clashes that its end state has.
-  claim if command is :commit(batch) and fails :clash(found) | :unrepairable(found, _) {
+  claim if command is :commit(batch)
+      and fails :clash(found) | :unrepairable(found, _) | :backlog(found) {
     promises.ends_in_clashes((old state).network, batch, found)
   }
 
@@ -93,11 +94,15 @@ pub fn run(edit state: State, engineer: Name, command: Command) -> Text {
   // can stop it.
   claim if command is :commit(batch) {
     if promises.can_make_all((old state).network, batch) {
-      succeeds or fails :full | :exhausted(_) | :clash(_) | :unrepairable(_, _)
+      succeeds or fails :full | :exhausted(_) | :clash(_) | :unrepairable(_, _) | :backlog(_)
     } else {
       fails
     }
   }
+
+  // Only an edit or a batch is refused for the backlog. The claims above rule that out for one with
+  // no clash.
+  claim if fails :backlog(_) { command is :change(_, _) | :commit(_) }
 
   // A rename only needs its cell and a free name, and changes nothing but that cell's name.
   claim if command is :rename(name, new_name) {
@@ -188,12 +193,12 @@ fn commit(edit state: State, engineer: Name, batch: [Edit]) -> Text {
         and result == replies.proposal(state.revision, proposal) + replies.held(state.revision))
   }
 
-  claim if fails :clash(found) | :unrepairable(found, _) {
+  claim if fails :clash(found) | :unrepairable(found, _) | :backlog(found) {
     promises.ends_in_clashes((old state).network, batch, found)
   }
 
   claim if promises.can_make_all((old state).network, batch) {
-    succeeds or fails :full | :exhausted(_) | :clash(_) | :unrepairable(_, _)
+    succeeds or fails :full | :exhausted(_) | :clash(_) | :unrepairable(_, _) | :backlog(_)
   } else {
     fails
   }

@@ -95,7 +95,7 @@ pub fn ending_of(network: Network, edits: [Edit]) -> Ending {
     if succeeds and result.network.has(clash) { promises.is_planned(network, edits, clash) }
   }
 
-  claim never fails :clash(_) | :unrepairable(_, _)
+  claim never fails :clash(_) | :unrepairable(_, _) | :backlog(_)
   claim if succeeds {
     promises.can_make_all(network, edits) and network.is_ready_for(result.updates)
   }
@@ -160,7 +160,7 @@ fn Trial.make(edit self, at: Int, next: Edit) {
     }
   }
 
-  claim never fails :clash(_) | :unrepairable(_, _)
+  claim never fails :clash(_) | :unrepairable(_, _) | :backlog(_)
   claim succeeds == promises.can_make(old @network, (old self).plan_for(next.name), next)
   claim if succeeds { @network.keeps_frozen_identities(old @network) }
 
@@ -203,7 +203,7 @@ fn number_new_cells(edit network: Network, unnumbered: Map<Name, Int>) {
   }
 
   claim identical(network.freezes, (old network).freezes)
-  claim never fails :clash(_) | :unrepairable(_, _)
+  claim never fails :clash(_) | :unrepairable(_, _) | :backlog(_)
   claim if every name, _ in unnumbered { (old network).freezes.row(name) is none } {
     succeeds or fails :exhausted(_)
   }

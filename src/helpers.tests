@@ -1,8 +1,10 @@
 // Runs requests on a plain State, with no server.
 import ./batches { Batch }
 import ./cells { Name }
+import ./clashes { Clash }
 import ./commands
 import ./mirror { Step }
+import ./proposals { Proposal }
 import ./replies
 import ./state { State }
 
@@ -14,12 +16,7 @@ pub fn ask(edit state: State, line: Str, engineer: Name = "ann") -> Text {
 
 // The same, on a connection that keeps its batch from one request to the next.
 pub fn ask_in(edit state: State, edit batch: Batch?, line: Str, engineer: Name = "ann") -> Text {
-  var draft = copy state
-  reply = respond(edit draft, edit batch, engineer, line) catch refusal {
-    return replies.refused(refusal).trim_end()
-  }
-
-  state = draft
+  reply = respond(edit state, edit batch, engineer, line) catch refusal { replies.refused(refusal) }
   reply.trim_end()
 }
 
@@ -29,7 +26,12 @@ fn respond(edit state: State, edit batch: Batch?, engineer: Name, line: Str) -> 
     :watch(_) | :unwatch => panic("only a connection can have a mirror")
     :acknowledge => replies.ok(state.revision)
     :queued(count) => replies.queued(count)
-    :run(command) => commands.run(edit state, engineer, command)
+    :run(command) => {
+      var draft = copy state
+      reply = commands.run(edit draft, engineer, command)
+      state = draft
+      reply
+    }
   }
 }
 
@@ -55,6 +57,12 @@ pub fn state_after(lines: [Text]) -> State {
 // A clump of cells that all overlap, with identities from `first` up to but not including `end`.
 pub fn clump(prefix: Str, x: Int, first: Int, end: Int) -> List<Text> {
   List.filled_by(end - first, i => "ADD {prefix}{first + i} {x} 0 0 1 {first + i}")
+}
+
+// A proposal that only serves to take up room.
+pub fn ballast(line_count: Int) -> Proposal {
+  clashes = List.filled(line_count - 1, Clash { identity: 0, first: "x", second: "y", via: none })
+  Proposal { author: "nobody", is_batch: true, edits: [], clashes, renumberings: [] }
 }
 
 pub fn step_text(step: Step) -> Text {

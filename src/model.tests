@@ -4,7 +4,7 @@
 import random
 import ./areas { Area }
 import ./cells { Name }
-import ./helpers { ask, commit, step_text }
+import ./helpers { ask, ballast, commit, step_text }
 import ./mirror { Mirror }
 import ./state { State }
 
@@ -28,6 +28,8 @@ type Model {
   frozen: Map<Text, Hold> = Map(),
   offers: Map<Int, Offer> = Map(),
   revision: Int = 0,
+  max_lines: Int = 1_200_000,  // Of all the offers together.
+  backlog_refusals: Int = 0,
 }
 
 // ## The rules
@@ -148,6 +150,10 @@ fn Model.check_edit(edit self, engineer: Str, name: Str, site: Site, is_pinned: 
     return
   }
 
+  if not @has_room(engineer, 1 + clash_lines.size + fewest) {
+    return @check_backlog(clash_lines, reply)
+  }
+
   // The edited cell gives way first.
   losers = lines.filter(line => line.starts_with("RENUMBER ")).map(line => line.words().list()[1])
   expect losers.size == fewest and losers.all(loser => not fixed.has(loser))
@@ -176,6 +182,18 @@ fn Model.check_edit(edit self, engineer: Str, name: Str, site: Site, is_pinned: 
 
   expect clashing_pairs(sites).is_empty()
   @check_held(offer, reply)
+}
+
+// Whether a new offer fits, once its author's oldest has closed if they have 20.
+fn Model.has_room(self, author: Str, line_count: Int) -> Bool {
+  own = @offers.keys().filter(id => @offers[id].author == author).sorted()
+  staying = @offers.keys().filter(id => own.size < 20 or id != own[0])
+  staying.sum(id => @offers[id].lines.size) + line_count <= @max_lines
+}
+
+fn Model.check_backlog(edit self, clash_lines: [Str], reply: Str) {
+  @backlog_refusals += 1
+  expect reply == "{clash_lines.join("\n")}\nERR backlog"
 }
 
 fn Model.check_held(edit self, offer: Offer, reply: Str) {
@@ -338,9 +356,8 @@ fn Model.check_commit(edit self, engineer: Str, trial: Trial, reply: Str) {
     return
   }
 
-  @revision += 1
   named = trial.named.keys().sorted()
-  var lines: List<Text> = ["PROPOSAL {@revision} {engineer}"]
+  var lines: List<Text> = ["PROPOSAL {@revision + 1} {engineer}"]
   for name in named {
     lines.push(if sites.has(name) { "EDIT {name} {sites[name].settings()}" } else { "DROP {name}" })
   }
@@ -363,6 +380,9 @@ fn Model.check_commit(edit self, engineer: Str, trial: Trial, reply: Str) {
   }
 
   expect clashing_pairs(sites).is_empty()
+  if not @has_room(engineer, lines.size) { return @check_backlog(clash_lines, reply) }
+
+  @revision += 1
   expected = (named + losers).map(name => (name, @sites.get(name)))
   changed = Map.of(named + losers, name => (name, sites.get(name)))
   @check_held(Offer { author: engineer, named, lines, clashing, expected, changed }, reply)
@@ -545,6 +565,19 @@ test "they also agree when some of the requests are batches" (seed: u32) {
 
 test "they also agree when cells are renamed" (seed: u32) {
   compare_with_model(seed, true, has_renames: true)
+}
+
+// Each command here copies the ballast, so there's one short run, and no viewers to scan it.
+test "replies also agree when proposals have little room" {
+  set_time_limit(120s)
+  var rng = random.new(1), state = State.new(), model = Model { max_lines: 12 }
+  state.proposals.add(-1, ballast(1_200_000 - model.max_lines))
+  for _ in 0..40 {
+    model.try_random_request(edit state, edit rng, 0)
+    model.try_random_batch(edit state, edit rng, 0)
+  }
+
+  expect model.backlog_refusals >= 3  // The draws reach the limit.
 }
 
 fn compare_with_model(seed: u32, has_batches: Bool, has_renames: Bool = false) {

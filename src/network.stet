@@ -75,7 +75,7 @@ pub fn Network.apply(edit self, updates: [Update]) {
   }
 
   claim if (old self).is_ready_for(updates) { succeeds or fails :clash(_) | :full }
-  claim never fails :unrepairable(_, _)
+  claim never fails :unrepairable(_, _) | :backlog(_)
 
   @put_all(updates)
   if @cells.size() > max_cells { fail Refusal.full }
@@ -98,7 +98,7 @@ pub fn Network.put_all(edit self, updates: [Update]) {
   claim if succeeds { @follows(old self, updates) }
   claim if succeeds { @keeps_frozen_identities(old self) }
   claim identical(@freezes, old @freezes)
-  claim never fails :clash(_) | :unrepairable(_, _)
+  claim never fails :clash(_) | :unrepairable(_, _) | :backlog(_)
   claim if (old self).is_ready_for(updates) { succeeds }
   claim if succeeds { @cells.size() <= (old @cells).size() + growth(updates) }
 

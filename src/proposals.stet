@@ -6,6 +6,10 @@ import ./refusal { Refusal }
 
 pub const max_open_per_engineer = 20
 
+// After a restart, a line takes up to 275 bytes. So these take about 315 MB, and with 512 MB the
+// store takes changes until it holds 384 MB.
+const max_backlog = 1_200_000
+
 // It's the revision that saved the proposal, so no two have the same one.
 pub type ProposalId = Int
 
@@ -72,11 +76,19 @@ pub spec fn Proposals.are_as_shown(self) -> Bool {
 }
 
 // How many lines the open proposals have between them.
-pub spec fn Proposals.backlog(self) -> Int { @open.sum(proposal => proposal.line_count()) }
+pub spec fn Proposals.backlog(self) -> Int {
+  @open.entries().sum(((_, proposal)) => proposal.line_count())
+}
 
 // If the author has too many open, this closes their oldest. Refusing the new one would hide its
-// clashes from them.
+// clashes from them. If this fails, discard the proposals.
 pub fn Proposals.add(edit self, id: ProposalId, proposal: Proposal) {
+  claim if @backlog() <= 1_200_000 {
+    succeeds
+  } else {
+    fails :backlog(found) and found == proposal.clashes
+  }
+
   claim (old self).open.row(id) is none and @open.row(id) == proposal
   claim every other: ProposalId {
     if other != id {
@@ -88,9 +100,20 @@ pub fn Proposals.add(edit self, id: ProposalId, proposal: Proposal) {
   earlier = @open.all_with_key(it => it.author, proposal.author).keys()
   @open.insert(id, proposal)
   if earlier.size >= max_open_per_engineer { @open.remove(earlier[0]) }
+
+  if @count_lines() > max_backlog { fail Refusal.backlog(proposal.clashes) }
+}
+
+fn Proposals.count_lines(self) -> Int {
+  claim result == @backlog()
+
+  ids = @open.all().keys()
+  ids.map(id => @open.read(id, it => it.line_count()) else panic("its id was just listed")).sum()
 }
 
 pub fn Proposals.close(edit self, id: ProposalId) -> Proposal {
+  claim @backlog() <= (old self).backlog()
+
   proposal = @open.get(id) else fail Refusal.closed(id)
   @open.remove(id)
   proposal

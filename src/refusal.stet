@@ -14,6 +14,7 @@ pub type Refusal =
   | thawed(Name)  // This cell can't be thawed, because it isn't frozen.
   | clash(List<Clash>)  // The change would leave these clashes.
   | unrepairable(List<Clash>, Obstacle)  // The edit would too, and no repair was found.
+  | backlog(List<Clash>)  // The edit would too, and there's no room for its proposal.
   | closed(Int)  // No open proposal has this id.
   | stale(Name)  // This cell has changed since the proposal was made.
   | batch  // The request isn't allowed inside a batch.

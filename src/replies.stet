@@ -28,6 +28,7 @@ pub fn refused(refusal: Refusal) -> Text {
     :clash(found) => clash_lines(found) + "ERR clash\n"
     :unrepairable(found, :frozen(name)) => clash_lines(found) + "ERR frozen {name}\n"
     :unrepairable(found, :exhausted(name)) => clash_lines(found) + "ERR exhausted {name}\n"
+    :backlog(found) => clash_lines(found) + "ERR backlog\n"
     :closed(id) => "ERR closed {id}\n"
     :stale(name) => "ERR stale {name}\n"
     :batch => "ERR batch\n"
