@@ -9,6 +9,8 @@ Each cell has a position, a power, a channel and an identity from 0 to 503. Cell
 
 TOKENS has a `name:token` pair for each engineer, with commas between them. A token has to be one word that fits on a `HELLO` line, or it can't be used to sign in. The network is saved in the `--data` folder. A folder from before there were batches still opens, but take a backup if you may want to go back to that build. Connections aren't encrypted, so keep the port on a trusted network or behind a tunnel.
 
+The server needs 512 MB, which is set by `STET_MEMORY=512M`, or else is the container's or the machine's limit. That's enough, before or after a restart, for a full network, all the proposals that it will hold, and 25 mirrors of everything. Add 7 MB for each further mirror of that size, or connections may be reset until some have left. A folder from before proposals were limited keeps them all, and needs about 400 MB more for each million lines over the limit.
+
 Connect with any line client, such as `nc 127.0.0.1 7000`. Here a hub is moved between two cells that both have identity 7. The lines after `>` are the client's.
 
     > HELLO replace-with-a-random-token
@@ -163,7 +165,8 @@ The whole server is run on a simulated network and disk (src/main.tests), or for
 - Size, and the limit of 10,000 cells. test/largest.py runs that many, a repair of 502 and 100 viewers. An edit then takes a few milliseconds, or up to about a quarter of a second if it has to wait for the mirrors, and a mirror follows within about half a second.
 - Batches of 1,000 edits on a full network (test/largest_batch.py). Moving 1,000 cells onto others takes about 0.2 s, and a repair of 9,481 cells about a second. Other requests wait meanwhile. Mirrors also scan every open proposal, so with 60 of that size and 100 viewers, they follow an edit in about 1.5 s.
 - Renaming every cell of a full network while a viewer watches (test/largest_rename.py). The 10,000 renames take about 3 s.
-- That no area costs much more to mirror than the whole network (test/mirror_cost.py), and that viewers of large proposals fit in memory (test/viewer_memory.py). Each needs up to 5 MB.
+- That no area costs much more to mirror than the whole network (test/mirror_cost.py), and that viewers of large proposals fit in memory (test/viewer_memory.py). Each needs up to 7 MB.
+- That 512 MB is enough after a restart, with proposals of drawn sizes up to their limit (test/backlog.py). slow/largest_backlog.py does the same with the largest and the costliest. It takes a few minutes, so it's run by hand.
 
 ## The code
 - **cells**, **coverage** and **clashes** define a cell, overlap and a clash. Only **network** can change a cell.

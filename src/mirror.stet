@@ -4,20 +4,16 @@
 import ./areas { Area }
 import ./cells { Cell, Name }
 import ./network { Freeze, Network }
-import ./proposals { Proposal, ProposalId, Proposals }
+import ./proposals { Proposal, ProposalId }
 import ./state { State }
 
-pub data Mirrored { cell: Cell, freeze: Freeze? }
+data Mirrored { cell: Cell, freeze: Freeze? }
 
-pub type Event =
-  | cell(Name, Mirrored)
-  | cell_gone(Name)
-  | proposal(ProposalId)
-  | proposal_gone(ProposalId)
+pub type Event = cell(Name) | cell_gone(Name) | proposal(ProposalId) | proposal_gone(ProposalId)
 
-// The events that bring a mirror up to a revision. A proposal can run to 20,000 lines, so an
-// event only names one of `proposals`, which shares its rows with the store.
-pub data Step { revision: Int, events: List<Event>, proposals: Proposals }
+// The events that bring a mirror up to a State. They can cover every cell, and a proposal can run
+// to 20,000 lines. So an event only names a row of `state`, which shares its rows with the store.
+pub data Step { events: List<Event>, state: State }
 
 pub type Mirror {
   area: Area,
@@ -47,8 +43,7 @@ pub fn Mirror.catch_up(edit self, state: State) -> Step? {
   }
 
   claim if result is some(step) {
-    step.revision == state.revision
-      and identical(step.proposals, state.proposals)
+    identical(step.state, state)
       and lead_to(step.events, old @cells, @cells)
       and lead_to_proposals(step.events, old @proposals, @proposals)
   } else {
@@ -66,7 +61,7 @@ pub fn Mirror.catch_up(edit self, state: State) -> Step? {
   @cells = cells
   events.append(@update_proposals(state))
   if not is_first and events.is_empty() { return none }
-  Step { revision: state.revision, events, proposals: copy state.proposals }
+  Step { events, state: copy state }
 }
 
 // The cells are just those that affect the area, each as it is in the network.
@@ -81,18 +76,19 @@ spec fn shows(area: Area, cells: Map<Name, Mirrored>, network: Network) -> Bool 
   }
 }
 
-// A client that has `was`, and applies the events in any order, then has `now`.
+// A client that has `was`, and applies the events in any order, then has `now`. A cell's event
+// sends it as it is in the network, which `shows` says is as it is in `now`.
 spec fn lead_to(events: [Event], was: Map<Name, Mirrored>, now: Map<Name, Mirrored>) -> Bool {
   are_true = every event in events {
     match event {
-      :cell(name, mirrored) => now.get(name) == mirrored
+      :cell(name) => now.has(name)
       :cell_gone(name) => not now.has(name)
       :proposal(_) | :proposal_gone(_) => true
     }
   }
 
   has_each_change = every name, mirrored in now {
-    was.get(name) == mirrored or events.has(:cell(name, mirrored))
+    was.get(name) == mirrored or events.has(:cell(name))
   }
 
   has_each_removal = every name, _ in was { now.has(name) or events.has(:cell_gone(name)) }
@@ -121,7 +117,7 @@ spec fn lead_to_proposals(events: [Event], was: Set<ProposalId>, now: Set<Propos
     match event {
       :proposal(id) => now.has(id)
       :proposal_gone(id) => not now.has(id)
-      :cell(_, _) | :cell_gone(_) => true
+      :cell(_) | :cell_gone(_) => true
     }
   }
 
@@ -152,15 +148,15 @@ fn cells_for(area: Area, network: Network) -> Map<Name, Mirrored> {
 
 fn differences(was: Map<Name, Mirrored>, now: Map<Name, Mirrored>) -> List<Event> {
   claim lead_to(result, was, now)
-  claim every event in result { event is :cell(_, _) | :cell_gone(_) }
+  claim every event in result { event is :cell(_) | :cell_gone(_) }
 
   var events = List<Event>()
   for name, mirrored in now {
     invariant every done, it in now {
-      _rest.has(done) or was.get(done) == it or events.has(:cell(done, it))
+      _rest.has(done) or was.get(done) == it or events.has(:cell(done))
     }
 
-    if was.get(name) != mirrored { events.push(:cell(name, mirrored)) }
+    if was.get(name) != mirrored { events.push(:cell(name)) }
   }
 
   for name, _ in was {

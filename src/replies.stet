@@ -85,7 +85,7 @@ fn edit_line(update: Update) -> Text {
 // A step, and even one of its proposals, can run to megabytes, and a slow client takes long to read
 // it. So it's written a piece at a time, and only one piece is held.
 pub fn write_step<E>(step: Step, send: fn(Str) fails E) {
-  var piece = "STEP {step.revision}\n"
+  var piece = "STEP {step.state.revision}\n"
   for event in step.events {
     write_event(step, event, line => {
       if piece.size >= piece_size {
@@ -102,9 +102,12 @@ pub fn write_step<E>(step: Step, send: fn(Str) fails E) {
 
 fn write_event<E>(step: Step, event: Event, write: fn(Str) fails E) {
   match event {
-    :cell(name, mirrored) => write(cell(name, mirrored.cell, mirrored.freeze))
+    :cell(name) => {
+      shown = step.state.network.cells.get(name) else panic("a step only shows cells that exist")
+      write(cell(name, shown, step.state.network.freezes.get(name)))
+    }
     :cell_gone(name) => write("GONE CELL {name}\n")
-    :proposal(id) => step.proposals.open.read(id, it => write_proposal(id, it, write))
+    :proposal(id) => step.state.proposals.open.read(id, it => write_proposal(id, it, write))
       else panic("a step only shows open proposals")
     :proposal_gone(id) => write("GONE PROPOSAL {id}\n")
   }

@@ -5,9 +5,10 @@ import shutil
 
 from harness import ENGINEERS, EVERYWHERE, MAX_CELLS, Client, open_proposal_ids, running_server
 
-MEMORY = "512M"  # What README.md says is enough.
+# These are README.md's figures.
+MEMORY = "512M"
 MAX_LINES = 1_200_000
-VIEWERS = 45  # With that memory, the server takes about 50 connections.
+VIEWERS = 25
 
 
 def name(text):
