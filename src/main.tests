@@ -385,6 +385,25 @@ test "a rename survives a restart" {
   })
 }
 
+test "only the engineer who froze a cell can rename it, even after a restart" {
+  with_server(() => {
+    expect send("ann", "ADD a 0 0 0 1 7\nADD b 100 0 0 1 8\nFREEZE a t") == "OK 1\nOK 2\nOK 3"
+    expect send("bo", "RENAME a old\nRENAME a b") == "ERR frozen a\nERR exists b"
+    expect send("ann", "RENAME a gate") == "OK 4"
+
+    send_sigterm()
+    start([])
+    for engineer in ["ann", "bo"] {
+      close(engineer)
+      sign_in(engineer)
+    }
+
+    expect send("bo", "RENAME gate a") == "ERR frozen gate"
+    expect send("ann", "THAW gate") == "OK 5"
+    expect send("bo", "RENAME gate a") == "OK 6"
+  })
+}
+
 test "a rename is one step for a mirror that has the cell, and none for another" {
   with_server(() => {
     _ = send("ann", "ADD p 0 0 0 1 1\nADD q 150 0 0 1 2\nADD r 300 0 0 1 3\nADD s 450 0 0 1 4")
