@@ -31,6 +31,16 @@ pub fn run(edit state: State, engineer: Name, command: Command) -> Text {
     }
   }
 
+  // No command of another engineer's takes a name from its frozen cell.
+  claim every name: Name {
+    if succeeds and (old state).network.freezes.row(name) is some(freeze) {
+      freeze.engineer == engineer
+        or (state.network.freezes.row(name) == freeze
+          and state.network.cells.row(name)?.identity
+            == (old state).network.cells.row(name)?.identity)
+    }
+  }
+
   // Accepting a proposal does just what it says, to cells that are still as it found them.
   claim if succeeds and command is :accept(id) {
     (old state).proposals.open.row(id) is some(proposal)
