@@ -1,7 +1,7 @@
 # Notes
 
 ## Open questions about the spec
-- **Should anyone be able to rename a frozen cell?** The ticket doesn't mention freezes, and says that a rename changes nothing but the name. So here anyone can, and the freeze goes with the cell, which keeps rule 2. But the tester then has to `THAW` it by its new name, and a new cell can take the old name with another number. If tests find their cells by name, `ERR frozen` would be safer.
+None.
 
 ## Rules that must always hold
 1. No accepted change leaves two neighbors, or two neighbors of one cell, with the same number.
@@ -16,6 +16,7 @@
 10. A rename changes nothing about the cell but its name, and changes no other cell.
 11. No viewer sees a renamed cell under both names or under neither, and no crash leaves it so.
 12. With the memory that README.md gives, no requests can leave a server that fails after a restart.
+13. Nobody else can take a cell's name away while I have it frozen.
 
 ## Rules that the owner has settled
 - Only cells on one channel are neighbors. So two cells may share a number even if a cell on another channel overlaps both.
@@ -30,6 +31,7 @@
 - A malformed `COMMIT` or `CANCEL` leaves its batch open and spoiled.
 - A renamed cell's old name is free at once, and a rename takes no room.
 - Open proposals go on naming cells as they did. One that would change a renamed cell is stale, as if the cell had been removed, until it has its name back.
+- Another engineer's `RENAME` of a frozen cell only gets `ERR frozen` if there's no other reason to refuse it.
 - Inside a batch, `RENAME` gets `ERR batch` and spoils it.
 
 ## Other rules

@@ -56,8 +56,8 @@ A request is one line of words, of at most 1,024 bytes. Positions are whole mete
 | `ADD cell x y power channel [identity]` | Adds a cell. Without an identity, it gets a free one |
 | `MOVE cell x y`, `POWER cell power`, `TUNE cell channel`, `NUMBER cell identity` | Changes one setting |
 | `REMOVE cell` | Removes a cell |
-| `RENAME cell name` | Gives a cell a name that isn't in use. It keeps its settings and any freeze, and its old name is free at once |
-| `FREEZE cell test`, `THAW cell` | Protects a cell's identity, until the same engineer thaws it |
+| `RENAME cell name` | Gives a cell a name that isn't in use. It keeps its settings and any freeze, and its old name is free at once. Only the engineer who froze a cell can rename it |
+| `FREEZE cell test`, `THAW cell` | Protects a cell's identity and name, until the same engineer thaws it |
 | `ACCEPT proposal` | Checks a proposal again, and makes its edit and its repair as one change |
 | `REJECT proposal` | Closes a proposal |
 | `SHOW cell` | Sends its `CELL` line, and `NEIGHBOR cell identity` for each neighbor |
@@ -129,8 +129,8 @@ The rules on frozen identities, revisions and unchanging proposals are also chec
 - `ACCEPT` is refused if a cell that it would change isn't as the proposal recorded it. For the cells that a single edit's repair renumbers, it's only tested that the proposal recorded them correctly.
 - Otherwise an open proposal is only refused if it would renumber or remove a frozen cell, if there's no room, or for clashes that it really would leave.
 - `REMOVE` and `FREEZE` succeed exactly when the cell exists and isn't frozen, `THAW` when that engineer froze it, and `REJECT` when the proposal is open. Each changes just its own cell, freeze or proposal.
-- A freeze ends only when its engineer thaws that cell, whatever it's then called.
-- `RENAME` is refused as `missing` if there's no such cell, or else as `exists` if the new name is in use, and otherwise gets `OK`, however full the network is. The cell and any freeze are then unchanged under the new name, and gone from the old one. No other cell, no other freeze and no proposal changes.
+- A freeze ends only when its engineer thaws that cell, whatever it's then called. Until then, no other engineer's command takes the cell's identity or its freeze from under its name.
+- `RENAME` is refused as `missing` if there's no such cell, or else as `exists` if the new name is in use, or else as `frozen` if another engineer has frozen it, and otherwise gets `OK`, however full the network is. The cell and any freeze are then unchanged under the new name, and gone from the old one. No other cell, no other freeze and no proposal changes.
 - A request runs only after its connection's token was found valid, and for that token's engineer. A connection doesn't read the network before then.
 - A command is saved as one change, and only then gets its `OK` or `HELD`.
 

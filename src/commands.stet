@@ -114,12 +114,16 @@ pub fn run(edit state: State, engineer: Name, command: Command) -> Text {
   // no clash.
   claim if fails :backlog(_) { command is :change(_, _) | :commit(_) }
 
-  // A rename only needs its cell and a free name, and changes nothing but that cell's name.
+  // A rename only needs its cell, a free name and no other engineer's freeze. It changes nothing
+  // but that cell's name.
   claim if command is :rename(name, new_name) {
     if (old state).network.cells.row(name) is none {
       fails :missing(blamed) and blamed == name
     } else if (old state).network.cells.row(new_name) is not none {
       fails :exists(blamed) and blamed == new_name
+    } else if (old state).network.freezes.row(name) is some(freeze)
+        and freeze.engineer != engineer {
+      fails :frozen(blamed) and blamed == name
     } else {
       succeeds and promises.only_renames(old state, state, name, new_name)
     }
@@ -156,7 +160,7 @@ pub fn run(edit state: State, engineer: Name, command: Command) -> Text {
   match command {
     :change(name, change) => return change_cell(edit state, engineer, name, change)
     :remove(name) => state.network.remove(name)
-    :rename(name, new_name) => state.network.rename(name, new_name)
+    :rename(name, new_name) => state.network.rename(name, new_name, engineer)
     :freeze(name, test_name) => state.network.freeze(name, Freeze { engineer, test_name })
     :thaw(name) => state.network.thaw(name, engineer)
     :accept(id) => state.network.apply(state.proposals.close(id).updates())

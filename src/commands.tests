@@ -182,11 +182,11 @@ test "a renamed cell keeps its settings, and its old name is free" {
   expect ask(edit state, "ADD a 5000 0 0 1 7") == "OK 3"
 }
 
-test "a freeze goes with its cell, whoever renames it" {
+test "a freeze goes with its cell" {
   var state = state_after(["ADD a 0 0 0 1 7", "FREEZE a t1"])
-  expect ask(edit state, "RENAME a gate", "bo") == "OK 3"
+  expect ask(edit state, "RENAME a gate") == "OK 3"
   expect ask(edit state, "SHOW gate") == "CELL gate 0 0 0 1 7 frozen ann t1\nOK 3"
-  request = each("NUMBER gate 8", "REMOVE gate", "THAW gate")
+  request = each("NUMBER gate 8", "REMOVE gate", "THAW gate", "RENAME gate a")
   expect ask(edit state, request, "bo") == "ERR frozen gate"
   expect ask(edit state, "ADD b 100 0 0 1 7") == "CLASH 7 b gate\nERR frozen gate"
 

@@ -481,13 +481,17 @@ test "of two renames of one cell, or to one name, only the first is made" {
 test "a change of power or a freeze that races a rename is kept or refused, and never undone" {
   with_server(() => {
     expect send("ann", "ADD a 0 0 0 1 7") == "OK 1"
-    (request, changed) = each(("POWER a 3", "3 1 7"), ("FREEZE a t1", "0 1 7 frozen bo t1"))
+    (request, rename_after, shown_after) = each(
+      ("POWER a 3", "OK 3", "ERR missing a\nCELL gate 0 0 3 1 7\nOK 3"),
+      ("FREEZE a t1", "ERR frozen a", "CELL a 0 0 0 1 7 frozen bo t1\nOK 2\nERR missing gate"),
+    )
     replies = race("RENAME a gate", request)
-    shown = send("bo", "SHOW gate")
+    shown = send("bo", "SHOW a\nSHOW gate")
     if replies.1 == "OK 2" {
-      expect replies.0 == "OK 3" and shown == "CELL gate 0 0 {changed}\nOK 3"
+      expect replies.0 == rename_after and shown == shown_after
     } else {
-      expect replies == ("OK 2", "ERR missing a") and shown == "CELL gate 0 0 0 1 7\nOK 2"
+      expect replies == ("OK 2", "ERR missing a")
+      expect shown == "ERR missing a\nCELL gate 0 0 0 1 7\nOK 2"
     }
   })
 }

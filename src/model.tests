@@ -244,9 +244,13 @@ fn Model.check_remove(edit self, name: Str, reply: Str) {
 }
 
 // The offers are left as they are.
-fn Model.check_rename(edit self, name: Str, new_name: Str, reply: Str) {
+fn Model.check_rename(edit self, engineer: Str, name: Str, new_name: Str, reply: Str) {
   if not @sites.has(name) { return check_refused(reply, "missing {name}") }
   if @sites.has(new_name) { return check_refused(reply, "exists {new_name}") }
+  if @frozen.has(name) and @frozen[name].engineer != engineer {
+    return check_refused(reply, "frozen {name}")
+  }
+
   @check_saved(reply)
   if @sites.swap_remove(name) is some(site) { @sites[new_name] = site }
   if @frozen.swap_remove(name) is some(hold) { @frozen[new_name] = hold }
@@ -483,8 +487,8 @@ fn Model.try_random_batch(edit self, edit state: State, edit rng: random.Rng, lo
 fn Model.try_random_rename(edit self, edit state: State, edit rng: random.Rng) {
   names = @sites.keys() + ["c{rng.below(8)}"]
   (name, new_name) = (names[rng.below(names.size)], "c{rng.below(8)}")
-  reply = ask(edit state, "RENAME {name} {new_name}", engineers[rng.below(3)])
-  @check_rename(name, new_name, reply)
+  engineer = engineers[rng.below(3)]
+  @check_rename(engineer, name, new_name, ask(edit state, "RENAME {name} {new_name}", engineer))
   if @sites.has(new_name) { @check_show(new_name, ask(edit state, "SHOW {new_name}")) }
 }
 

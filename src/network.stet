@@ -171,10 +171,15 @@ pub fn Network.remove(edit self, name: Name) {
   @cells.remove(name)
 }
 
-// The cell's freeze goes with it, or a rename would be a way to renumber a frozen cell.
-pub fn Network.rename(edit self, name: Name, new_name: Name) {
+// The cell's freeze goes with it, or a rename would be a way to renumber a frozen cell. A test
+// finds its cell by name, so only the engineer who froze one may rename it.
+pub fn Network.rename(edit self, name: Name, new_name: Name, engineer: Name) {
   cell = @cell(name)
   if @cells.has(new_name) { fail Refusal.exists(new_name) }
+  if @freezes.get(name) is some(freeze) and freeze.engineer != engineer {
+    fail Refusal.frozen(name)
+  }
+
   if @freezes.has(new_name) { panic("a name that has no cell has no freeze") }
 
   @cells.remove(name)
