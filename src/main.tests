@@ -324,6 +324,17 @@ test "a batch belongs to its connection, and is dropped with it" {
   })
 }
 
+test "a malformed BEGIN leaves a batch open and spoiled" {
+  with_server(() => {
+    expect send("ann", "ADD old 0 0 0 1 1") == "OK 1"
+    expect send("ann", "BEGIN now\nMOVE old 1 5000\nCOMMIT")
+      == "ERR arguments\nOK queued 1\nERR spoiled"
+    expect send("ann", "SHOW old") == "CELL old 0 0 0 1 1\nOK 1"
+    expect send("ann", "BEGIN now\nBEGIN\nCANCEL\nMOVE old 1 5000")
+      == "ERR arguments\nERR batch\nOK 1\nOK 2"
+  })
+}
+
 test "a mirror works inside a batch, and shows only what's saved" {
   with_server(() => {
     expect send("ann", "BEGIN\nADD a 0 0 0 1 7") == "OK 0\nOK queued 1"
