@@ -35,6 +35,31 @@ test "any refusal spoils a batch, which stays open until it's committed" {
     == ["OK 1", refusal, "ERR spoiled", "OK 1", "ERR empty"]
 }
 
+const script: List<Text> = [
+  "BEGIN", "MOVE a 5 5", "POWER a 3", "TUNE a 2", "NUMBER a 9", "ADD b 0 0 0 1", "REMOVE a",
+  "COMMIT",
+]
+
+test "a script with a typo on any of its lines saves nothing" {
+  var lines = copy script
+  at = each(0..lines.size)
+  line = script[at]
+  lines[at] = each(
+    "{line} now",
+    "\t{line}  1 2 3\r",
+    "{line}!",
+    line.cut_last(' ').0 + " ?",
+    line.lower_ascii(),
+  )
+
+  var state = state_after(["ADD a 0 0 0 1 1"]), batch: Batch? = none
+  for request in lines {
+    if ask_in(edit state, edit batch, request) == "ERR unknown" { break }  // It's disconnected.
+  }
+
+  expect state.revision == 1
+}
+
 test "a request that only reads never spoils a batch" {
   (request, refusal) = each(
     ("SHOW z", "ERR missing z"),
