@@ -99,7 +99,7 @@ A renamed cell's `GONE CELL` and its new `CELL` line come in one step. Open prop
 A refused request changes nothing that's saved. But after `ERR down`, or no reply, a change may have been saved, or may still be on its way to the disk, so look before you send it again.
 
 ## Batches
-After `BEGIN`, each `ADD`, `MOVE`, `POWER`, `TUNE`, `NUMBER` or `REMOVE` is only checked for its form, and gets `OK queued N`. A batch holds 1,000 edits. It reserves nothing, nobody sees it, and it's dropped if the connection closes. Inside one, `BEGIN`, `RENAME`, `FREEZE`, `THAW`, `ACCEPT` and `REJECT` get `ERR batch`. Any refusal *spoils* it, so that a script can't commit half of its work. But `SHOW`, `WATCH` and `UNWATCH` work on what's saved, and never spoil it.
+After `BEGIN`, each `ADD`, `MOVE`, `POWER`, `TUNE`, `NUMBER` or `REMOVE` is only checked for its form, and gets `OK queued N`. A batch holds 1,000 edits. It reserves nothing, nobody sees it, and it's dropped if the connection closes. Inside one, `BEGIN`, `RENAME`, `FREEZE`, `THAW`, `ACCEPT` and `REJECT` get `ERR batch`. Any refusal *spoils* it, so that a script can't commit half of its work. A malformed `BEGIN` opens one that's already spoiled. But `SHOW`, `WATCH` and `UNWATCH` work on what's saved, and never spoil it.
 
 `COMMIT` ends the batch, whatever its reply. It tries the edits in order, on the network as it is then. The first that names a missing cell, adds an existing one, or would renumber or remove a frozen one refuses the batch. Only the end state is checked for room and for clashes, and added cells that have no identity get theirs there. With no clash, the batch is saved as one revision. Otherwise it's held as one proposal, which is accepted, rejected and mirrored as a whole:
 
@@ -135,8 +135,8 @@ The rules on frozen identities, revisions and unchanging proposals are also chec
 - A command is saved as one change, and only then gets its `OK` or `HELD`.
 
 **Of a batch:**
-- While it's open, its connection saves nothing. `COMMIT` runs all of its queued edits as one change, or none if it's spoiled. It's only tested that `BEGIN` opens a batch, that each well-formed edit is queued, and that the connection keeps the batch from one line to the next.
-- Any refusal spoils it, except that of a `SHOW`, `WATCH` or `UNWATCH`. Telling those lines from the others is only tested.
+- While it's open, its connection saves nothing. `COMMIT` runs all of its queued edits as one change, or none if it's spoiled. It's only tested that each well-formed edit is queued, and that the connection keeps the batch from one line to the next.
+- `BEGIN` opens it, even if it's malformed. Any refusal spoils it, including that one, except that of a `SHOW`, `WATCH` or `UNWATCH`. Telling those lines from the others is only tested.
 - A batch that gets `OK` has left each cell as its edits say, and changed no other cell, no freeze and no proposal.
 - It's only held, or refused with `CLASH` lines, if its end state has a clash, and each clash that's listed is in that end state. None comes from an identity that the server picked.
 - A held batch changes no cell and no freeze, and closes nobody else's proposal. Its proposal has each cell that it names, as its edits say. The repair leaves frozen and given identities alone.

@@ -41,9 +41,14 @@ pub fn route(edit batch: Batch?, line: [u8]) -> Action {
   claim (succeeds and result is :run(_)) == calls_for_change(old batch, line)
   claim if succeeds and result is :run(command) { is_called_for(old batch, line, command) }
 
-  // A batch starts empty, and COMMIT ends it whatever its reply.
-  claim if old batch is none and batch is some(now) {
-    requests.parse(line) returns :begin and now.edits.is_empty()
+  // Just a BEGIN opens a batch, which starts empty, and spoiled if the BEGIN was refused. COMMIT
+  // ends it whatever its reply.
+  claim if old batch is none {
+    if requests.parse(line) returns :begin or (fails and requests.means_to_begin(line)) {
+      batch is some(now) and now.edits.is_empty() and now.is_spoiled == fails
+    } else {
+      batch is none
+    }
   }
 
   claim if requests.parse(line) returns :commit | :cancel { batch is none }
@@ -64,6 +69,8 @@ pub fn route(edit batch: Batch?, line: [u8]) -> Action {
   }
 
   route_request(edit batch, requests.parse(line)) catch refusal {
+    // Otherwise the edits after a malformed BEGIN would be saved one by one.
+    if batch is none and requests.means_to_begin(line) { batch = Batch {} }
     if edit batch is some(open) and not requests.only_reads(line) { open.is_spoiled = true }
     fail refusal
   }

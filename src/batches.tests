@@ -22,6 +22,7 @@ test "any refusal spoils a batch, which stays open until it's committed" {
     ("COMMIT now", "ERR arguments"),
     ("CANCEL all", "ERR arguments"),
     ("BEGIN", "ERR batch"),
+    ("BEGIN now", "ERR arguments"),
     ("RENAME a b", "ERR batch"),
     ("RENAME a x/y", "ERR bad name"),
     ("FREEZE a t", "ERR batch"),

@@ -66,6 +66,9 @@ pub fn only_reads(line: [u8]) -> Bool {
   line.utf8()?.words().first() is some("SHOW" | "WATCH" | "UNWATCH")
 }
 
+// Whether the line is meant to open a batch, even if it has arguments.
+pub fn means_to_begin(line: [u8]) -> Bool { line.utf8()?.words().first() is some("BEGIN") }
+
 fn change_to(name: Str, change: Change) -> Request { :command(:change(parse_name(name), change)) }
 
 fn parse_area(x1: Str, y1: Str, x2: Str, y2: Str) -> Area {
