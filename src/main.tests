@@ -2,7 +2,7 @@
 import tasks
 import server/scenarios {
   checkpoint, close, count_files_containing, power_loss, send_sigterm, set_disk_fault, start, wait,
-  write_bytes,
+  write_bytes, write_bytes_until,
 }
 
 with scenarios
@@ -249,6 +249,22 @@ test "a client's own change reaches its mirror before the reply to its next requ
       END
       OK 2
       """
+  })
+}
+
+test "a client that waits for each reply has each change in its mirror before the next reply" {
+  with_server(() => {
+    expect send("ann", "ADD a 0 0 0 1 7") == "OK 1"
+    _ = send("ann", "WATCH -10 -10 10 10")
+
+    // Each request is sent as soon as the last reply is in, or else finished then.
+    var received = ""
+    for i, request in each(["MOVE a 1 1\n", "MOVE a 2 2\n"], ["MOVE a 1 1\nMOVE a 2", " 2\n"]) {
+      reply = write_bytes_until("ann", request, 1s, it => it.bytes().contains("OK {2 + i}\n"))
+      received.add(reply.bytes().utf8_lossy())
+    }
+
+    expect received.starts_with("OK 2\nSTEP 2\nCELL a 1 1 0 1 7\nEND\nOK 3\n")
   })
 }
 

@@ -74,12 +74,15 @@ class Client:
 
     def read_step(self):
         step = self.read_through("END")
-        for words in map(str.split, step):
+        self.apply(step)
+        return step
+
+    def apply(self, lines):
+        for words in map(str.split, lines):
             if words[0] == "CELL":
                 self.cells[words[1]] = words[2:]
             elif words[:2] == ["GONE", "CELL"]:
                 del self.cells[words[2]]
-        return step
 
 
 def open_proposal_ids():
