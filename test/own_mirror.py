@@ -1,5 +1,6 @@
 #!/usr/bin/env python3
 """Checks that a script isn't slowed by a mirror on its own connection."""
+import pathlib
 import time
 
 from harness import EVERYWHERE, MAX_CELLS, Client, running_server
@@ -7,6 +8,50 @@ from harness import EVERYWHERE, MAX_CELLS, Client, running_server
 
 def site(i):
     return f"{150 * (i % 100)} {150 * (i // 100)}"
+
+
+A, B = "a" * 32, "b" * 32
+
+# Each leaves the network as it was. {held} is the id of the proposal that its second edit makes.
+ROUNDS = {
+    "moves": ["MOVE c0 0 -1", "MOVE c0 0 0"],
+    "settings": ["TUNE c0 2", "POWER c0 1", "NUMBER c0 9", "NUMBER c0 0", "POWER c0 0", "TUNE c0 1"],
+    "renames": [f"RENAME c0 {A}", f"RENAME {A} {B}", f"RENAME {B} c0"],
+    "freezes": [f"FREEZE c0 {A}", "THAW c0"],
+    "additions": ["REMOVE c0", "ADD c0 0 0 0 1 0"],
+    "rejections": ["MOVE c0 0 -1", "NUMBER c0 1", "REJECT {held}", "MOVE c0 0 0"],
+    "repairs": ["NUMBER c0 503", "MOVE c0 450 750", "ACCEPT {held}", "MOVE c0 0 0", "NUMBER c0 0"],
+    "batches": ["BEGIN", "MOVE c0 0 -1", "MOVE c0 0 0", "COMMIT"],
+    "mistakes": ["FREEZE c0 t", "REMOVE c0", "THAW c0", "THAW"],
+}
+
+
+def cpu_seconds(server):
+    """Unlike the time that passes, this hardly depends on what else the machine is doing."""
+    return int(pathlib.Path(f"/proc/{server.pid}/schedstat").read_text().split()[0]) / 1e9
+
+
+def cost_of(server, kind, is_own):
+    editor = Client()
+    viewer = editor if is_own else Client()
+    revision = int(editor.ask("UNWATCH")[-1].split()[1])
+    viewer.watch(EVERYWHERE)
+
+    requests = ROUNDS[kind] * (600 // len(ROUNDS[kind]))
+    requests = [request.format(held=revision + at) for at, request in enumerate(requests)]
+    start = cpu_seconds(server)
+    replies = editor.ask_all(requests)
+    cost = cpu_seconds(server) - start
+    assert any(reply[-1].startswith("ERR") for reply in replies) == (kind == "mistakes")
+    viewer.ask("UNWATCH")
+    return cost
+
+
+def check_each_kind(server):
+    for kind in ROUNDS:
+        other, own = cost_of(server, kind, is_own=False), cost_of(server, kind, is_own=True)
+        print(f"{kind}: {own:.2f} s, or {other:.2f} s with the mirror elsewhere", flush=True)
+        assert own < 1.5 * other + 0.1, kind
 
 
 def check_freezes():
@@ -25,10 +70,11 @@ def check_freezes():
 
 
 def main():
-    with running_server():
+    with running_server() as server:
         adds = [f"ADD c{i} {site(i)} 0 1 {i % 504}" for i in range(MAX_CELLS)]
         for at in range(0, MAX_CELLS, 1_000):
             assert Client().commit(adds[at : at + 1_000])[-1].startswith("OK")
+        check_each_kind(server)
         check_freezes()
 
 
