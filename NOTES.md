@@ -49,7 +49,7 @@ None.
 - Proposals only know cells by name. So a mirror loses a proposal that only concerned it by a cell's old name, and a cell that takes that name, with the same settings, counts as the one that the proposal found.
 - A rename isn't checked for clashes, since it can't bring one in.
 - One step may cover several changes, if they come in a burst or the client reads slowly. After the first step, none is sent unless the mirror differs.
-- A client's mirror is sent that client's own change before the reply to its next request.
+- A client only counts as not waiting for a reply if the whole of its next line arrived before that reply was sent. Even then its mirror catches up every quarter of a second, and before a `SHOW`, `WATCH` or `UNWATCH`, a `COMMIT` of over 10 edits, or an `ACCEPT` of over 1,000 lines. A first step is never put off.
 - A client has a minute to sign in, and may then stay silent for ever. It's disconnected if it takes over 30 seconds to finish a line, or reads nothing of what it's sent for a minute.
 
 ## Other rules of batches

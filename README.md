@@ -78,6 +78,8 @@ A mirror has the cells in its area, the outside cells within two hops of one, an
     GONE CELL cell                                        removed, renamed, or no longer affects the area
     GONE PROPOSAL id                                      closed, or no longer concerns the area
 
+If you wait for each reply, your mirror has each of your changes before your next reply. If you send requests without waiting, one step may cover several of them, which is much faster on a large network. Your mirror then stays within a second of them, and has them all before the reply to a `SHOW`.
+
 A renamed cell's `GONE CELL` and its new `CELL` line come in one step. Open proposals keep the old name, so one that would change that cell is stale until it has its name back.
 
 | `ERR …` | Why |
@@ -158,19 +160,20 @@ Three engineers' random requests, renames and batches, and two mirrors, are comp
 - The limits of 20 open proposals and 1,000 edits, that the backlog is counted after the author's oldest has closed, and the order of a batch's lines and of its new cells' numbers.
 
 The whole server is run on a simulated network and disk (src/main.tests), or for real, to cover:
-- That a connection's mirror catches up after each change, and that its step is sent whole.
+- When a connection's mirror catches up, and that its step is sent whole.
 - Wrong and replaced tokens, that a token isn't sent back, logged or saved, and the time limits on clients.
 - Engineers acting at once, and that a confirmed change survives a crash or a power failure, which never leaves part of a batch, or a renamed cell under both names or neither.
 - That a folder from before there were batches opens (test/old_data.py).
 - Size, and the limit of 10,000 cells. test/largest.py runs that many, a repair of 502 and 100 viewers. An edit then takes a few milliseconds, or up to about a quarter of a second if it has to wait for the mirrors, and a mirror follows within about half a second.
 - Batches of 1,000 edits on a full network (test/largest_batch.py). Moving 1,000 cells onto others takes about 0.2 s, and a repair of 9,481 cells about a second. Other requests wait meanwhile. Mirrors also scan every open proposal, so with 60 of that size and 100 viewers, they follow an edit in about 1.5 s.
 - Renaming every cell of a full network while a viewer watches (test/largest_rename.py). The 10,000 renames take about 3 s.
+- That a script which doesn't wait for its replies takes about as long with a mirror on its own connection (test/own_mirror.py). On a full network, catching up adds 3 to 13 ms to each change that is waited for or followed by a `SHOW`, and to each batch of over ten edits.
 - That no area costs much more to mirror than the whole network (test/mirror_cost.py), and that viewers of large proposals fit in memory (test/viewer_memory.py). Each needs up to 7 MB.
 - That 512 MB is enough after a restart, with proposals of drawn sizes up to their limit (test/backlog.py). slow/largest_backlog.py does the same with the largest and the costliest. It takes a few minutes, so it's run by hand.
 
 ## The code
 - **cells**, **coverage** and **clashes** define a cell, overlap and a clash. Only **network** can change a cell.
 - **edits** works out where an edit or a batch ends. **repair** and **batch_repair** search for renumberings, and **proposals** holds them.
-- **areas** and **mirror** work out what each viewer is sent, and **groups** searches for overlaps for them.
+- **areas** and **mirror** work out what each viewer is sent, **groups** searches for overlaps for them, and **pacing** says which requests needn't wait for that.
 - **requests** parses a line, **batches** queues it if a batch is open, **commands** carries it out, and **replies** writes the answer or the **refusal**. **promises** defines the terms of the commands' claims.
 - **state** has what's saved, **talk** handles a connection, and **main** starts the server.

@@ -233,22 +233,36 @@ test "a step doesn't wait for the rest of a request, or spoil it" {
   })
 }
 
-test "a client's own change reaches its mirror before the reply to its next request" {
+test "one step covers changes that were sent together, and comes before a request that reads" {
   with_server(() => {
-    expect send("bo", "WATCH 0 0 0 0\nADD a 0 0 0 1 7\nMOVE a 1 1\nUNWATCH") == """
-      OK 0
-      STEP 0
-      END
-      OK 1
-      STEP 1
-      CELL a 0 0 0 1 7
-      END
-      OK 2
-      STEP 2
-      GONE CELL a
-      END
-      OK 2
-      """
+    (request, reply) = each(
+      ("SHOW a", "\nCELL a 1 1 0 1 7\nOK 2"),
+      ("SHOW z\r", "\nERR missing z"),
+      ("UNWATCH", "\nOK 2"),
+      ("WATCH 5 5 5 5", "\nOK 2\nSTEP 2\nEND"),
+    )
+    expect send("bo", "WATCH 0 0 1 1\nADD a 0 0 0 1 7\nMOVE a 1 1\n{request}")
+      == "OK 0\nSTEP 0\nEND\nOK 1\nOK 2\nSTEP 2\nCELL a 1 1 0 1 7\nEND{reply}"
+  })
+}
+
+test "a mirror stays within a second of a long script, and has all of it at the end" {
+  with_server(() => {
+    _ = send("ann", "ADD a 0 0 0 1 7\nWATCH 0 0 100 0")
+    set_disk_fault(:slow(100ms))
+    var script = List.filled_by(50, i => "MOVE a {i + 1} 0\n").join(""), shown = 1
+    while shown < 51 {
+      started = checkpoint().at
+      reply = write_bytes_until("ann", script, 1s, it => it.bytes().ends_with("END\n"))
+      expect checkpoint().at - started < 1_000
+      script = ""
+
+      // Each change takes at least 100 ms.
+      [.., step, cell, "END"] = reply.bytes().utf8_lossy().lines() else panic("no step came")
+      revision = step.trim_prefix("STEP ").to_int() else panic("a step begins with its revision")
+      expect shown < revision < shown + 10 and cell == "CELL a {revision - 1} 0 0 1 7"
+      shown = revision
+    }
   })
 }
 

@@ -12,6 +12,7 @@ import ./batches { Batch }
 import ./cells { Name }
 import ./commands
 import ./mirror { Mirror }
+import ./pacing
 import ./refusal { Refusal }
 import ./replies
 import ./state { State, database }
@@ -43,10 +44,10 @@ pub fn handle_connection(edit connection: listener.Connection, tokens: config.To
 
   // An engineer may be silent for hours. TCP keepalive drops a dead connection.
   connection.idle_timeout = forever
-  var watched: Mirror? = none, batch: Batch? = none
+  var watched: Mirror? = none, batch: Batch? = none, caught_up = Clock.monotonic()
   loop {
-    line = if edit watched is some(mirror) {
-      read_while_mirroring(edit connection, edit mirror)
+    line = if edit watched is some(mirror) and not can_wait(mirror, caught_up, connection, batch) {
+      read_while_mirroring(edit connection, edit mirror, edit caught_up)
     } else {
       read_request(edit connection)
     }
@@ -63,8 +64,17 @@ pub fn handle_connection(edit connection: listener.Connection, tokens: config.To
       }
     }
 
-    connection.send(reply)
+    if watched is none { connection.send(reply) } else { reply_to_viewer(edit connection, reply) }
   }
+}
+
+// First takes in any input that has arrived, so that `can_wait` sees it. The reply then leaves at
+// once, as a client that keeps a few requests in flight needs it to send another.
+fn reply_to_viewer(edit connection: listener.Connection, reply: Str) {
+  // If the client has stopped sending, it still gets its reply, and the next read ends the session.
+  _ = connection.wait_for_input_or(never_woken, 0s, () => false) catch _ {}
+  connection.send(reply)
+  connection.flush()
 }
 
 // Reads the first line, and returns the engineer whose token it has. Any other client is told why
@@ -96,11 +106,30 @@ fn read_request(edit connection: listener.Connection) -> List<u8> {
   connection.read_line(max_line_size)
 }
 
+// Whether the mirror's next step can wait for another request. Nothing has been read since before
+// the last reply was sent, so a client whose next line is already here didn't wait for that reply.
+fn can_wait(
+  mirror: Mirror,
+  caught_up: MonotonicTime,
+  connection: listener.Connection,
+  batch: Batch?,
+) -> Bool {
+  (line, some(_)) = connection.buffered().cut('\n') else return false
+  mirror.has_started()
+    and Clock.monotonic() - caught_up < pacing.max_delay
+    and pacing.can_go_first(line, batch, database.state())
+}
+
 // Sends steps until a request arrives. Only this task writes to the connection, so a step is never
 // mixed with a reply, and a client that reads slowly holds up nobody else.
-fn read_while_mirroring(edit connection: listener.Connection, edit mirror: Mirror) -> List<u8> {
+fn read_while_mirroring(
+  edit connection: listener.Connection,
+  edit mirror: Mirror,
+  edit caught_up: MonotonicTime,
+) -> List<u8> {
   loop {
     work = send_step(edit connection, edit mirror)
+    caught_up = Clock.monotonic()
     connection.mark_idle()
     _ = connection.wait_for_input_or(never_woken, min(work * rest_per_work, max_rest), () => false)
 
@@ -118,7 +147,11 @@ fn send_step(edit connection: listener.Connection, edit mirror: Mirror) -> Durat
   started = Clock.monotonic()
   next = mirror.catch_up(database.state())
   work = Clock.monotonic() - started
-  if next is some(step) { replies.write_step(step, piece => connection.send(piece)) }
+  if next is some(step) {
+    replies.write_step(step, piece => connection.send(piece))
+    connection.flush()  // Or it would be held back while more requests are waiting.
+  }
+
   work
 }
 

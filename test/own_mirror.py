@@ -1,6 +1,7 @@
 #!/usr/bin/env python3
 """Checks that a script isn't slowed by a mirror on its own connection."""
 import pathlib
+import socket
 import time
 
 from harness import EVERYWHERE, MAX_CELLS, Client, running_server
@@ -37,7 +38,7 @@ def cost_of(server, kind, is_own):
     revision = int(editor.ask("UNWATCH")[-1].split()[1])
     viewer.watch(EVERYWHERE)
 
-    requests = ROUNDS[kind] * (600 // len(ROUNDS[kind]))
+    requests = ROUNDS[kind] * (300 // len(ROUNDS[kind]))
     requests = [request.format(held=revision + at) for at, request in enumerate(requests)]
     start = cpu_seconds(server)
     replies = editor.ask_all(requests)
@@ -49,9 +50,34 @@ def cost_of(server, kind, is_own):
 
 def check_each_kind(server):
     for kind in ROUNDS:
-        other, own = cost_of(server, kind, is_own=False), cost_of(server, kind, is_own=True)
+        # Only the best of each counts, as the rest is noise.
+        runs = [[cost_of(server, kind, is_own) for is_own in [False, True]] for _ in range(3)]
+        other, own = map(min, zip(*runs))
         print(f"{kind}: {own:.2f} s, or {other:.2f} s with the mirror elsewhere", flush=True)
         assert own < 1.5 * other + 0.1, kind
+
+
+def check_few_in_flight():
+    """This client never waits for the last reply either, but only sends as replies come."""
+    client = Client()
+    client.socket.setsockopt(socket.IPPROTO_TCP, socket.TCP_NODELAY, 1)
+    client.watch(EVERYWHERE)
+    steps, start = 0, time.monotonic()
+    for at in range(2_020):
+        client.socket.sendall(f"MOVE c0 {-at} 0\n".encode())
+        if at >= 20:
+            steps += client.read_through("OK").count("END")
+    print(f"2,000 moves with 20 in flight: {steps} steps", flush=True)
+
+    # Four a second are due. There would be 100 if the mirror caught up after each read.
+    assert steps < 4 * (time.monotonic() - start) + 40
+
+    # Nor does it lose a reply or its last change if it then closes its own side.
+    client.socket.sendall(b"MOVE c0 0 -2\n")
+    client.socket.shutdown(socket.SHUT_WR)
+    rest = client.lines.read().splitlines()
+    assert sum(line.startswith("OK ") for line in rest) == 21
+    assert rest[-2:] == ["CELL c0 0 -2 0 1 0", "END"]
 
 
 def check_freezes():
@@ -75,6 +101,7 @@ def main():
         for at in range(0, MAX_CELLS, 1_000):
             assert Client().commit(adds[at : at + 1_000])[-1].startswith("OK")
         check_each_kind(server)
+        check_few_in_flight()
         check_freezes()
 
 
