@@ -412,6 +412,53 @@ test "a held batch is mirrored, checked again and kept across a restart as a who
   })
 }
 
+// Bo mirrors a cell that has no neighbors.
+fn watch_lone_cell() {
+  _ = send("ann", "ADD mine 0 0 0 1 1\nADD p 5000 0 0 1 7\nADD q 9000 0 0 1 7")
+  expect send("bo", "WATCH -10 -10 10 10") == "OK 3\nSTEP 3\nCELL mine 0 0 0 1 1\nEND"
+}
+
+test "a batch that's held for a clash through a viewer's cell is shown, while it would reach it" {
+  with_server(() => {
+    watch_lone_cell()
+    queue("ann", "MOVE p -150 0\nMOVE q 150 0")
+    expect last_line(send("ann", "COMMIT")) == "HELD 4"
+    expect receive("bo") == """
+      STEP 4
+      PROPOSAL 4 ann
+      EDIT p -150 0 0 1 7
+      EDIT q 150 0 0 1 7
+      CLASH 7 p q via mine
+      RENUMBER q 0
+      END
+      """
+
+    expect send("ann", "TUNE mine 2") == "OK 5"
+    expect receive("bo") == "STEP 5\nCELL mine 0 0 0 2 1\nGONE PROPOSAL 4\nEND"
+  })
+}
+
+test "a held batch is shown if it would give a viewer's cell a neighbor, but not if they only touch" {
+  with_server(() => {
+    watch_lone_cell()
+    queue("ann", "MOVE p 200 0\nMOVE q 350 0")
+    expect last_line(send("ann", "COMMIT")) == "HELD 4"
+    expect receive("bo") == ""
+
+    queue("ann", "MOVE p 199 0\nMOVE q 350 0")
+    expect last_line(send("ann", "COMMIT")) == "HELD 5"
+    expect receive("bo") == """
+      STEP 5
+      PROPOSAL 5 ann
+      EDIT p 199 0 0 1 7
+      EDIT q 350 0 0 1 7
+      CLASH 7 p q
+      RENUMBER q 0
+      END
+      """
+  })
+}
+
 // ## Renames
 
 test "a rename survives a restart" {
