@@ -3,7 +3,10 @@
 // queue.
 import ./areas { Area }
 import ./cells { Cell, Name }
+import ./clashes { Clash }
+import ./coverage
 import ./network { Freeze, Network }
+import ./promises
 import ./proposals { Proposal, ProposalId }
 import ./state { State }
 
@@ -111,6 +114,18 @@ spec fn concerns(proposal: Proposal, area: Area, cells: Map<Name, Mirrored>) -> 
 
   has_edited_cell
     or any clash in proposal.clashes { cells.has(clash.first) or cells.has(clash.second) }
+}
+
+// Whatever else concerns a mirror, it isn't left unaware of a clash at or through its own cells.
+pub proof fn no_clash_is_missed(mirror: Mirror, state: State, id: ProposalId, clash: Clash) {
+  require shows(mirror.area, mirror.cells, state.network) and mirror.shows_proposals(state)
+  claim if state.proposals.open.row(id) is some(proposal)
+      and proposal.clashes.has(clash)
+      and promises.is_clash_in(mirror.area, state.network, proposal, clash) {
+    mirror.proposals.has(id)
+  }
+
+  coverage.overlap_is_mutual()
 }
 
 // The same as `lead_to`, for proposals. One that a client has can't change (`State.rules`).

@@ -3,7 +3,7 @@
 // client would.
 import random
 import ./areas { Area }
-import ./cells { Name }
+import ./cells { Coordinate, Name }
 import ./helpers { ask, ballast, commit, step_text }
 import ./mirror { Mirror }
 import ./state { State }
@@ -16,7 +16,7 @@ data Hold { engineer: Text, test_name: Text }
 
 data Offer {
   author: Text,
-  named: List<Text>,              // The cells that its edits name.
+  edited: List<(Text, Site?)>,    // The cells that its edits name, before its repair.
   lines: List<Text>,              // As its author was sent them.
   clashing: List<Text>,           // The cells that are in its clashes.
   expected: List<(Text, Site?)>,  // What it expects to find under each name that it changes.
@@ -162,7 +162,7 @@ fn Model.check_edit(edit self, engineer: Str, name: Str, site: Site, is_pinned: 
   @revision += 1
   var offer = Offer {
     author: engineer,
-    named: [name],
+    edited: [(name, site)],
     lines: ["PROPOSAL {@revision} {engineer} {name} {site.settings()}"],
     clashing,
     expected: [(name, @sites.get(name))],
@@ -361,6 +361,7 @@ fn Model.check_commit(edit self, engineer: Str, trial: Trial, reply: Str) {
   }
 
   named = trial.named.keys().sorted()
+  edited = named.map(name => (name, sites.get(name)))
   var lines: List<Text> = ["PROPOSAL {@revision + 1} {engineer}"]
   for name in named {
     lines.push(if sites.has(name) { "EDIT {name} {sites[name].settings()}" } else { "DROP {name}" })
@@ -389,7 +390,7 @@ fn Model.check_commit(edit self, engineer: Str, trial: Trial, reply: Str) {
   @revision += 1
   expected = (named + losers).map(name => (name, @sites.get(name)))
   changed = Map.of(named + losers, name => (name, sites.get(name)))
-  @check_held(Offer { author: engineer, named, lines, clashing, expected, changed }, reply)
+  @check_held(Offer { author: engineer, edited, lines, clashing, expected, changed }, reply)
 }
 
 // ## Random requests
@@ -509,8 +510,8 @@ fn Model.view(self, area: Area) -> View {
 
   ids = @offers.keys().filter(id => {
     offer = @offers[id]
-    offer.named.any(name => offer.changed[name] is some(site) and site.is_in(area))
-      or offer.named.any(name => names.has(name))
+    offer.edited.any(((_, site)) => site is some(it) and it.is_in(area))
+      or offer.edited.any(((name, _)) => names.has(name))
       or offer.clashing.any(name => names.has(name))
   })
 
@@ -561,6 +562,29 @@ fn Viewer.check_step(edit self, state: State, model: Model) {
   @is_new = false
 }
 
+// This doesn't go by the rule on what concerns a mirror, or by the clashes that a proposal lists.
+fn Model.check_clashes_are_seen(self, state: State) {
+  offer = @offers.get(@revision) else return
+  var sites = copy @sites
+  for (name, site) in offer.edited {
+    if site is some(it) { sites[name] = it } else { sites.swap_remove(name) }
+  }
+
+  pairs = clashing_pairs(sites)
+  for name, site in @sites {
+    is_involved = sites.has(name) and pairs.any(((a, b)) => {
+      name == a or name == b or (are_neighbors(sites, name, a) and are_neighbors(sites, name, b))
+    })
+
+    if not is_involved { continue }
+
+    (x, y) = (Coordinate(site.x), Coordinate(site.y))
+    var mirror = Mirror(Area { west: x, south: y, east: x, north: y })
+    step = mirror.catch_up(state) else panic("there's always a first step")
+    expect step_text(step).contains("\nPROPOSAL {@revision} ")
+  }
+}
+
 test "replies and mirrors agree with the model" (seed: u32) { compare_with_model(seed, false) }
 
 test "they also agree when some of the requests are batches" (seed: u32) {
@@ -599,6 +623,7 @@ fn compare_with_model(seed: u32, has_batches: Bool, has_renames: Bool = false) {
       model.try_random_request(edit state, edit rng, lowest_power)
     }
 
+    model.check_clashes_are_seen(state)
     everything.check_step(state, model)
     if rng.below(2) == 0 { corner.check_step(state, model) }  // This one often falls behind.
   }

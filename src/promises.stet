@@ -1,5 +1,6 @@
 // What each command promises an engineer, in the terms of README.md. These functions only appear in
 // claims, and share no code with the commands that they describe.
+import ./areas { Area }
 import ./cells { Cell, Identity, Name, Signal, Update }
 import ./clashes { Clash, confuses }
 import ./coverage { disks_overlap }
@@ -135,6 +136,22 @@ pub spec fn would_leave(network: Network, name: Name, cell: Cell, found: [Clash]
 pub proof fn one_clash_is_enough(network: Network, name: Name, cell: Cell, found: [Clash]) {
   require would_leave(network, name, cell, found)
   claim not leaves_no_clash(network, name, cell)
+}
+
+// One of the clash's two cells is now in the area, or else it's through a cell that is, and that
+// the proposal's edits would still leave as a neighbor of the first.
+pub spec fn is_clash_in(area: Area, network: Network, proposal: Proposal, clash: Clash) -> Bool {
+  is_at = is_in(area, network, clash.first) or is_in(area, network, clash.second)
+  is_at
+    or (clash.via is some(via)
+      and is_in(area, network, via)
+      and cell_after_all(network, proposal.edits, via) is some(hub)
+      and cell_after_all(network, proposal.edits, clash.first) is some(first)
+      and disks_overlap(hub.signal, first.signal))
+}
+
+spec fn is_in(area: Area, network: Network, name: Name) -> Bool {
+  network.cells.row(name) is some(cell) and area.contains(cell.signal)
 }
 
 // ## Batches
