@@ -17,6 +17,7 @@ None.
 11. No viewer sees a renamed cell under both names or under neither, and no crash leaves it so.
 12. With the memory that README.md gives, no requests can leave a server that fails after a restart.
 13. Nobody else can take a cell's name away while I have it frozen.
+14. When a change is held for a clash at or through a cell in my area, my mirror gets its proposal.
 
 ## Rules that the owner has settled
 - Only cells on one channel are neighbors. So two cells may share a number even if a cell on another channel overlaps both.
@@ -33,6 +34,10 @@ None.
 - Open proposals go on naming cells as they did. One that would change a renamed cell is stale, as if the cell had been removed, until it has its name back.
 - Another engineer's `RENAME` of a frozen cell only gets `ERR frozen` if there's no other reason to refuse it.
 - Inside a batch, `RENAME` gets `ERR batch` and spoils it.
+- Proposals only know cells by name. So a mirror loses a proposal that only concerned it by a cell's old name, and a cell that takes that name, with the same settings, counts as the one that the proposal found.
+- A blank line closes the connection, and so drops its mirror and any open batch.
+- An open batch knows cells by name, so it edits whichever cell has that name at its `COMMIT`.
+- Other requests wait while a large batch is worked out.
 
 ## Other rules
 - A repair never changes the number that an `ADD` or a `NUMBER` gave. After any other single edit, the edited cell gives way first, unless it's frozen or no number is free for it.
@@ -44,9 +49,8 @@ None.
 - A proposal never changes, so its `CLASH` lines are those at the time that it was made. It reserves nothing, and stays open if an `ACCEPT` is refused.
 - A proposal's id is the revision that saved it.
 - A folder that's over the limit on proposals' lines keeps them all. Until it's back under, every new proposal gets `ERR backlog`, even one that's smaller than the one it would close.
-- A proposal concerns a mirror if it would put one of its cells in the area, or if one of its cells or either cell of a clash is mirrored.
+- A proposal concerns a mirror while a cell that it edits would be in the area or a neighbor of a cell that's there now, or while such a cell or either cell of a clash is mirrored. A cell that it only renumbers doesn't count as edited.
 - A cell has one freeze at a time, which outlasts connections and restarts. To thaw a cell for an engineer who has left, give their name a new token.
-- Proposals only know cells by name. So a mirror loses a proposal that only concerned it by a cell's old name, and a cell that takes that name, with the same settings, counts as the one that the proposal found.
 - A rename isn't checked for clashes, since it can't bring one in.
 - One step may cover several changes, if they come in a burst or the client reads slowly. After the first step, none is sent unless the mirror differs.
 - A client only counts as not waiting for a reply if the whole of its next line arrived before that reply was sent. Even then its mirror catches up every quarter of a second, and before a `SHOW`, `WATCH` or `UNWATCH`, a `COMMIT` of over 10 edits, or an `ACCEPT` of over 1,000 lines. A first step is never put off.

@@ -24,9 +24,29 @@ pub spec fn Area.is_affected_by(self, all: [NamedCell], cell: Cell) -> Bool {
   }
 }
 
+// Whether a cell with this signal would be a neighbor of one in the area.
+pub spec fn Area.is_reached_by(self, all: [NamedCell], signal: Signal) -> Bool {
+  any (_, own) in all { @contains(own.signal) and disks_overlap(signal, own.signal) }
+}
+
+// The group has just the signals of the cells in the area.
+pub spec fn Area.has_inside(self, all: [NamedCell], inside: Group) -> Bool {
+  (every (_, own) in all { not @contains(own.signal) or inside.members.has(own.signal) })
+    and every signal in inside.members {
+      @contains(signal) and any (_, own) in all { own.signal == signal }
+    }
+}
+
+pub fn Area.inside(self, all: [NamedCell]) -> Group {
+  claim @has_inside(all, result)
+
+  Group(all.map(((_, cell)) => cell.signal).filter(signal => @contains(signal)))
+}
+
 // Returns the cells in the area, and the outside cells within two hops of one. Those are all the
 // cells whose identities limit which ones the area's cells can have.
-pub fn Area.affecting(self, all: [NamedCell]) -> List<NamedCell> {
+pub fn Area.affecting(self, all: [NamedCell], inside: Group) -> List<NamedCell> {
+  proved require @has_inside(all, inside)
   claim every named in all {
     if @is_affected_by(all, named.1) { result.has(named) }
   }
@@ -35,7 +55,6 @@ pub fn Area.affecting(self, all: [NamedCell]) -> List<NamedCell> {
 
   proof coverage.overlap_is_mutual()
   signals = all.map(((_, cell)) => cell.signal)
-  inside = Group(signals.filter(signal => @contains(signal)))
   first_hop = Group(signals.filter(signal => not @contains(signal) and inside.overlaps(signal)))
 
   // A cell overlaps itself, so the second test takes in the first hop too.

@@ -1,7 +1,8 @@
 import ./helpers { state_after }
 
 fn names_affecting(area: Area, setup: [Text]) -> List<Text> {
-  area.affecting(state_after(setup).network.list()).map(((name, _)) => name)
+  all = state_after(setup).network.list()
+  area.affecting(all, area.inside(all)).map(((name, _)) => name)
 }
 
 const square = Area { west: -10, south: -10, east: 10, north: 10 }

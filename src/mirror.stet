@@ -2,9 +2,10 @@
 // State, so it can't hold part of a change. A client that falls behind skips ahead, and needs no
 // queue.
 import ./areas { Area }
-import ./cells { Cell, Name }
+import ./cells { Cell, Name, NamedCell }
 import ./clashes { Clash }
 import ./coverage
+import ./groups { Group }
 import ./network { Freeze, Network }
 import ./promises
 import ./proposals { Proposal, ProposalId }
@@ -61,10 +62,12 @@ pub fn Mirror.catch_up(edit self, state: State) -> Step? {
   is_first = @revision is none
   @revision = state.revision
 
-  cells = cells_for(@area, state.network)
+  all = state.network.list()
+  inside = @area.inside(all)
+  cells = cells_for(@area, state.network, all, inside)
   var events = differences(@cells, cells)
   @cells = cells
-  events.append(@update_proposals(state))
+  events.append(@update_proposals(state, inside))
   if not is_first and events.is_empty() { return none }
   Step { events, state: copy state }
 }
@@ -103,13 +106,22 @@ spec fn lead_to(events: [Event], was: Map<Name, Mirrored>, now: Map<Name, Mirror
 // The proposals are just the open ones that concern the area.
 spec fn Mirror.shows_proposals(self, state: State) -> Bool {
   every id: ProposalId {
-    @proposals.has(id) == (state.proposals.open.row(id) is some(it) and concerns(it, @area, @cells))
+    @proposals.has(id)
+      == (state.proposals.open.row(id) is some(it) and concerns(it, @area, @cells, state.network))
   }
 }
 
-spec fn concerns(proposal: Proposal, area: Area, cells: Map<Name, Mirrored>) -> Bool {
+spec fn concerns(
+  proposal: Proposal,
+  area: Area,
+  cells: Map<Name, Mirrored>,
+  network: Network,
+) -> Bool {
   has_edited_cell = any update in proposal.edits {
-    (update.after is some(cell) and area.contains(cell.signal)) or cells.has(update.name)
+    cells.has(update.name)
+      or (update.after is some(cell)
+        and (area.contains(cell.signal)
+          or area.is_reached_by(network.cells.entries(), cell.signal)))
   }
 
   has_edited_cell
@@ -144,11 +156,12 @@ spec fn lead_to_proposals(events: [Event], was: Set<ProposalId>, now: Set<Propos
   are_true and has_each_new and has_each_removal
 }
 
-fn cells_for(area: Area, network: Network) -> Map<Name, Mirrored> {
+fn cells_for(area: Area, network: Network, all: [NamedCell], inside: Group) -> Map<Name, Mirrored> {
+  proved require all == network.cells.entries() and area.has_inside(all, inside)
   claim shows(area, result, network)
 
   var cells = Map<Name, Mirrored>()
-  affecting = area.affecting(network.list())
+  affecting = area.affecting(all, inside)
   for at, (name, cell) in affecting {
     invariant every (done, _) in affecting[..at] { cells.has(done) }
     invariant every done, it in cells {
@@ -183,15 +196,23 @@ fn differences(was: Map<Name, Mirrored>, now: Map<Name, Mirrored>) -> List<Event
   events
 }
 
-fn Mirror.update_proposals(edit self, state: State) -> List<Event> {
+fn Mirror.update_proposals(edit self, state: State, inside: Group) -> List<Event> {
+  proved require @area.has_inside(state.network.cells.entries(), inside)
   claim @shows_proposals(state) and lead_to_proposals(result, old @proposals, @proposals)
   claim every event in result { event is :proposal(_) | :proposal_gone(_) }
   claim identical(self, Mirror { ..old self, proposals: @proposals })
 
   var proposals = Set<ProposalId>(), events = List<Event>()
   for row in state.proposals.open.all() {
+    invariant every done: ProposalId {
+      proposals.has(done)
+        == (not _rest.rows_left().has(done)
+          and state.proposals.open.row(done) is some(it)
+          and concerns(it, @area, @cells, state.network))
+    }
+
     id = row.key()
-    if not row.read(proposal => @is_concerned_by(proposal)) { continue }
+    if not row.read(proposal => @is_concerned_by(proposal, inside)) { continue }
     if not @proposals.has(id) { events.push(:proposal(id)) }
     proposals.add(id)
   }
@@ -205,11 +226,17 @@ fn Mirror.update_proposals(edit self, state: State) -> List<Event> {
 }
 
 // A repair only renumbers cells that are in its clashes, so those are covered too.
-fn Mirror.is_concerned_by(self, proposal: Proposal) -> Bool {
-  claim result == concerns(proposal, @area, @cells)
+fn Mirror.is_concerned_by(self, proposal: Proposal, inside: Group) -> Bool {
+  claim every network: Network {
+    if @area.has_inside(network.cells.entries(), inside) {
+      result == concerns(proposal, @area, @cells, network)
+    }
+  }
 
   has_edited_cell = proposal.edits.any(update => {
-    (update.after is some(cell) and @area.contains(cell.signal)) or @cells.has(update.name)
+    @cells.has(update.name)
+      or (update.after is some(cell)
+        and (@area.contains(cell.signal) or inside.overlaps(cell.signal)))
   })
 
   has_edited_cell

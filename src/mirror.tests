@@ -59,6 +59,18 @@ test "a proposal is shown if it would bring a cell into the area or take one out
   expect next_step(edit mirror, state).contains("PROPOSAL 7") == is_shown
 }
 
+test "a proposal is shown while its cell would be a neighbor of one that's now in the area" {
+  var state = state_after(["ADD p 300 0 0 1 7"]), mirror = mirror_of(state)
+  expect ask(edit state, "ADD q 205 0 0 1 7").ends_with("HELD 2")
+  expect next_step(edit mirror, state) == "nothing"
+  expect ask(edit state, "ADD mine 0 0 0 1 1") == "OK 3"
+  expect next_step(edit mirror, state) == "STEP 3, CELL mine 0 0 0 1 1, END"
+  expect ask(edit state, "MOVE mine 10 0") == "OK 4"
+  expect next_step(edit mirror, state).contains("CELL mine 10 0 0 1 1, PROPOSAL 2 ann q ")
+  expect ask(edit state, "MOVE mine 11 0") == "OK 5"
+  expect next_step(edit mirror, state) == "STEP 5, GONE CELL mine, GONE PROPOSAL 2, END"
+}
+
 test "a mirror that fell behind catches up in one step" {
   var state = state_after(chain), mirror = mirror_of(state)
   for request in ["NUMBER a 8", "NUMBER a 9", "NUMBER b 8"] { _ = ask(edit state, request) }

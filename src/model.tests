@@ -502,6 +502,12 @@ fn Site.is_in(self, area: Area) -> Bool {
   area.west <= @x <= area.east and area.south <= @y <= area.north
 }
 
+fn Model.would_neighbor(self, name: Str, site: Site, others: [Text]) -> Bool {
+  var sites = copy @sites
+  sites[name] = site
+  others.any(other => are_neighbors(sites, name, other))
+}
+
 fn Model.view(self, area: Area) -> View {
   inside = @sites.keys().filter(name => @sites[name].is_in(area))
   names = @sites.keys().filter(name => {
@@ -512,6 +518,7 @@ fn Model.view(self, area: Area) -> View {
     offer = @offers[id]
     offer.edited.any(((_, site)) => site is some(it) and it.is_in(area))
       or offer.edited.any(((name, _)) => names.has(name))
+      or offer.edited.any(((name, site)) => site is some(it) and @would_neighbor(name, it, inside))
       or offer.clashing.any(name => names.has(name))
   })
 
