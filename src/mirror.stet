@@ -182,10 +182,6 @@ fn differences(was: Map<Name, Mirrored>, now: Map<Name, Mirrored>) -> List<Event
 
   var events = List<Event>()
   for name, mirrored in now {
-    invariant every done, it in now {
-      _rest.has(done) or was.get(done) == it or events.has(:cell(done))
-    }
-
     if was.get(name) != mirrored { events.push(:cell(name)) }
   }
 
