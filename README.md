@@ -148,9 +148,9 @@ The rules on frozen identities, revisions and unchanging proposals are also chec
 - It has exactly that revision's cells in its area and within two hops of one, with their freezes.
 - It has exactly the open proposals that would put an edited cell in its area or make it a neighbor of a cell that's there, or that name a mirrored cell in an edit or as one of a clashing pair. Those last go by name, so after a rename a mirror can lose a proposal that can still be accepted.
 - So it has each open proposal that lists a clash at a cell in its area, or through one that the proposal would still leave between the pair. It's only tested that this also covers the clashes that a proposal's lines leave out.
-- One step, which names that revision, lists each cell and proposal that differs from what it had before.
+- One step, which names that revision, covers the whole difference from what it had before.
 
-**Where the proofs stop.** They take the library on trust, including that its store saves a change whole, discards a refused one and shows only what's on disk, and that it compares tokens correctly. They begin with a parsed request, and don't cover how a proposal or a step is written as lines, which includes looking up the cells that a step lists, or that the connection sends those lines and no others. They say nothing of a call that panics. Their idea of overlap uses the code's table of reaches.
+**Where the proofs stop.** They take the library on trust, including that its store saves a change whole, discards a refused one and shows only what's on disk, and that it compares tokens correctly. They begin with a parsed request, and don't cover how a proposal or a step is written as lines, or that the connection sends those lines and no others. They say nothing of a call that panics. Their idea of overlap uses the code's table of reaches.
 
 ## What's only tested
 Three engineers' random requests, renames and batches, and two mirrors, are compared line by line with a slow model (src/model.tests). That and plain examples cover:

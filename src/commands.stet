@@ -110,9 +110,11 @@ pub fn run(edit state: State, engineer: Name, command: Command) -> Text {
     }
   }
 
-  // Only an edit or a batch is refused for the backlog. The claims above rule that out for one with
-  // no clash.
-  claim if fails :backlog(_) { command is :change(_, _) | :commit(_) }
+  // Only an edit or a batch is refused for the backlog, and only if holding it passed the limit.
+  // The claims above rule that out for one with no clash.
+  claim if fails :backlog(_) {
+    command is :change(_, _) | :commit(_) and state.proposals.backlog() > 1_200_000
+  }
 
   // A rename only needs its cell, a free name and no other engineer's freeze. It changes nothing
   // but that cell's name.
@@ -216,6 +218,8 @@ fn commit(edit state: State, engineer: Name, batch: [Edit]) -> Text {
   } else {
     fails
   }
+
+  claim if fails :backlog(_) { state.proposals.backlog() > 1_200_000 }
 
   ending = edits.ending_of(state.network, batch)
   var changed = copy state.network

@@ -11,13 +11,17 @@ import ./promises
 import ./proposals { Proposal, ProposalId }
 import ./state { State }
 
-data Mirrored { cell: Cell, freeze: Freeze? }
+pub data Mirrored { cell: Cell, freeze: Freeze? }
 
 pub type Event = cell(Name) | cell_gone(Name) | proposal(ProposalId) | proposal_gone(ProposalId)
 
 // The events that bring a mirror up to a State. They can cover every cell, and a proposal can run
 // to 20,000 lines. So an event only names a row of `state`, which shares its rows with the store.
 pub data Step { events: List<Event>, state: State }
+
+pub fn Step.mirrored(self, name: Name) -> Mirrored? {
+  Mirrored { cell: try @state.network.cells.get(name), freeze: @state.network.freezes.get(name) }
+}
 
 pub type Mirror {
   area: Area,
@@ -56,6 +60,10 @@ pub fn Mirror.catch_up(edit self, state: State) -> Step? {
     old @revision is not none and @cells == old @cells and @proposals == old @proposals
   }
 
+  claim if result is some(step) {
+    every name, mirrored in @cells { step.mirrored(name) == mirrored }
+  }
+
   claim @revision == state.revision and @area == old @area
 
   if not @is_behind(state) { return none }
@@ -85,7 +93,7 @@ spec fn shows(area: Area, cells: Map<Name, Mirrored>, network: Network) -> Bool 
 }
 
 // A client that has `was`, and applies the events in any order, then has `now`. A cell's event
-// sends it as it is in the network, which `shows` says is as it is in `now`.
+// stands for what `Step.mirrored` gives.
 spec fn lead_to(events: [Event], was: Map<Name, Mirrored>, now: Map<Name, Mirrored>) -> Bool {
   are_true = every event in events {
     match event {

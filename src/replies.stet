@@ -103,8 +103,8 @@ pub fn write_step<E>(step: Step, send: fn(Str) fails E) {
 fn write_event<E>(step: Step, event: Event, write: fn(Str) fails E) {
   match event {
     :cell(name) => {
-      shown = step.state.network.cells.get(name) else panic("a step only shows cells that exist")
-      write(cell(name, shown, step.state.network.freezes.get(name)))
+      mirrored = step.mirrored(name) else panic("a step only shows cells that exist")
+      write(cell(name, mirrored.cell, mirrored.freeze))
     }
     :cell_gone(name) => write("GONE CELL {name}\n")
     :proposal(id) => step.state.proposals.open.read(id, it => write_proposal(id, it, write))
