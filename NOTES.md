@@ -1,7 +1,7 @@
 # Notes
 
 ## Open questions about the spec
-None.
+- **Should a script that waits for each reply also be as fast with a mirror on its connection?** Here only one that doesn't wait is. A waiting one is owed a step after each change, and working that out reads the whole network, which takes 3 to 13 ms when it's full. To save that, a mirror would have to follow each change by itself.
 
 ## Rules that must always hold
 1. No accepted change leaves two neighbors, or two neighbors of one cell, with the same number.
