@@ -48,8 +48,8 @@
 - A proposal's `CLASH` lines name every cell in a clash, but not every pair of them. A refused `ACCEPT` only shows those around one of its cells.
 - A proposal never changes, so its `CLASH` lines are those at the time that it was made. It reserves nothing, and stays open if an `ACCEPT` is refused.
 - A proposal's id is the revision that saved it.
-- A folder that's over the limit on proposals' lines keeps them all. Until it's back under, every new proposal gets `ERR backlog`, even one that's smaller than the one it would close.
-- A proposal concerns a mirror while a cell that it edits would be in the area or a neighbor of a cell that's there now, or while such a cell or either cell of a clash is mirrored. A cell that it only renumbers doesn't count as edited.
+- A folder that's over the limit on proposals' lines keeps them all. A new one gets `ERR backlog` if it would leave them over the limit, even if it's smaller than the one that it would close.
+- A proposal concerns a mirror while a cell that it edits would be in the area or a neighbor of a cell that's there now, or while a cell that it edits, or either cell of a clash, is mirrored. A cell that it only renumbers doesn't count as edited.
 - A cell has one freeze at a time, which outlasts connections and restarts. To thaw a cell for an engineer who has left, give their name a new token.
 - A rename isn't checked for clashes, since it can't bring one in.
 - One step may cover several changes, if they come in a burst or the client reads slowly. After the first step, none is sent unless the mirror differs.
