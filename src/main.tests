@@ -4,12 +4,11 @@ import server/scenarios {
   checkpoint, close, count_files_containing, power_loss, send_sigterm, set_disk_fault, start, wait,
   write_bytes, write_bytes_until,
 }
+import ./clients { last_line, queue, receive, restart_after, send, sign_in, token_of }
 
 with scenarios
 
-fn token_of(engineer: Str) -> Text { "secret-token-of-{engineer}" }
-
-// Starts the server, with Ann and Bo signed in on connections named after them.
+// Starts the server, with Ann and Bo signed in.
 fn with_server(scenario: fn()) {
   tokens = ["ann", "bo", "cy"].map(name => "{name}:{token_of(name)}").join(",")
   scenarios.run(main, settings: ["--listen", "127.0.0.1:8090", "TOKENS={tokens}"], () => {
@@ -19,29 +18,14 @@ fn with_server(scenario: fn()) {
   })
 }
 
-fn sign_in(engineer: Str) {
-  expect send(engineer, "HELLO {token_of(engineer)}") == "OK {engineer}"
-}
-
-// Sends a request on the named connection, which stays open, and returns what arrives.
-fn send(connection: Str, request: Str) -> Text {
-  write_bytes(connection, "{request}\n", 10s).bytes().utf8_lossy().trim_end()
-}
-
-fn receive(connection: Str) -> Text {
-  write_bytes(connection, "", 1s).bytes().utf8_lossy().trim_end()
-}
-
 test "engineers share the cells, which survive a power failure" {
   with_server(() => {
     expect send("ann", "ADD a 10 -20 30 1 7") == "OK 1"
     expect send("bo", "ADD a 0 0 0 1 8") == "ERR exists a"
     expect send("bo", "SHOW b") == "ERR missing b"
 
-    power_loss()
-    start([])
-    sign_in("cy")
-    expect send("cy", "SHOW a") == "CELL a 10 -20 30 1 7\nOK 1"
+    restart_after(power_loss)
+    expect send("bo", "SHOW a") == "CELL a 10 -20 30 1 7\nOK 1"
   })
 }
 
@@ -169,8 +153,7 @@ test "a token is never sent back, logged or saved, even if it comes on the wrong
     expect send("cy", "HELLO {token}") == "ERR unknown"
     expect send("stranger", each("{token}", "HELLO {token} again")) == "ERR hello"
 
-    send_sigterm()
-    start([])
+    restart_after(send_sigterm)
     expect not since.was_logged(token) and not since.output().contains(token)
     expect count_files_containing(token) == 0
   })
@@ -375,11 +358,6 @@ test "a mirror works inside a batch, and shows only what's saved" {
   })
 }
 
-// Opens a batch and queues the edits, which are on separate lines.
-fn queue(connection: Str, edits: Str) {
-  expect send(connection, "BEGIN\n{edits}").ends_with("OK queued {edits.lines().size}")
-}
-
 const three_cells = "ADD a 0 0 0 1 7\nADD b 900 0 0 1 7\nADD old 2000 0 0 1 0"
 const rearrangement = "MOVE a 600 0\nADD hub 750 0 0 1\nREMOVE old"
 
@@ -403,12 +381,10 @@ test "a held batch is mirrored, checked again and kept across a restart as a who
     expect send("ann", "ACCEPT 4") == "ERR frozen old"
     expect send("bo", "THAW old\nPOWER old 1") == "OK 6\nOK 7"
 
-    send_sigterm()
-    start([])
-    sign_in("cy")
-    expect send("cy", "ACCEPT 4") == "ERR stale old"
-    expect send("cy", "SHOW a\nSHOW hub") == "CELL a 0 0 0 1 7\nOK 7\nERR missing hub"
-    expect send("cy", "POWER old 0\nACCEPT 4") == "OK 8\nOK 9"
+    restart_after(send_sigterm)
+    expect send("bo", "ACCEPT 4") == "ERR stale old"
+    expect send("bo", "SHOW a\nSHOW hub") == "CELL a 0 0 0 1 7\nOK 7\nERR missing hub"
+    expect send("bo", "POWER old 0\nACCEPT 4") == "OK 8\nOK 9"
   })
 }
 
@@ -464,12 +440,10 @@ test "a held batch is shown if it would give a viewer's cell a neighbor, but not
 test "a rename survives a restart" {
   with_server(() => {
     expect send("ann", "ADD a 0 0 0 1 7\nADD b 100 0 0 1 8\nRENAME a gate") == "OK 1\nOK 2\nOK 3"
-    send_sigterm()
-    start([])
-    sign_in("cy")
-    expect send("cy", "SHOW gate") == "CELL gate 0 0 0 1 7\nNEIGHBOR b 8\nOK 3"
-    expect send("cy", "SHOW b") == "CELL b 100 0 0 1 8\nNEIGHBOR gate 7\nOK 3"
-    expect send("cy", "SHOW a\nADD a 5000 0 0 1 7") == "ERR missing a\nOK 4"
+    restart_after(send_sigterm)
+    expect send("bo", "SHOW gate") == "CELL gate 0 0 0 1 7\nNEIGHBOR b 8\nOK 3"
+    expect send("bo", "SHOW b") == "CELL b 100 0 0 1 8\nNEIGHBOR gate 7\nOK 3"
+    expect send("bo", "SHOW a\nADD a 5000 0 0 1 7") == "ERR missing a\nOK 4"
   })
 }
 
@@ -479,13 +453,7 @@ test "only the engineer who froze a cell can rename it, even after a restart" {
     expect send("bo", "RENAME a old\nRENAME a b") == "ERR frozen a\nERR exists b"
     expect send("ann", "RENAME a gate") == "OK 4"
 
-    send_sigterm()
-    start([])
-    for engineer in ["ann", "bo"] {
-      close(engineer)
-      sign_in(engineer)
-    }
-
+    restart_after(send_sigterm)
     expect send("bo", "RENAME gate a") == "ERR frozen gate"
     expect send("ann", "THAW gate") == "OK 5"
     expect send("bo", "RENAME gate a") == "OK 6"
@@ -523,8 +491,6 @@ fn race(anns: Str, bos: Str) -> (Text, Text) {
     () => tasks.all(() => last_line(send("ann", anns)), () => last_line(send("bo", bos))),
   )
 }
-
-fn last_line(reply: Str) -> Text { reply.lines().last() else "" }
 
 // In proposal 3, b is added next to a, which is renumbered from 7 to 1.
 fn propose_repair() {
@@ -656,15 +622,10 @@ test "freezes and proposals survive a power failure, and ids carry on from where
   with_server(() => {
     propose_repair()
     expect send("bo", "FREEZE a t1") == "OK 4"
-    power_loss()
-    start([])
-    sign_in("cy")
-    expect send("cy", "ACCEPT 3\nTHAW a") == "ERR frozen a\nERR frozen a"
-    expect send("cy", "MOVE far 0 0\nNUMBER far 7") == "OK 5\nCLASH 7 far a\nERR frozen a"
-    expect send("cy", "ADD c 0 0 0 1 0").ends_with("HELD 6")
-
-    close("bo")
-    sign_in("bo")
+    restart_after(power_loss)
+    expect send("ann", "ACCEPT 3\nTHAW a") == "ERR frozen a\nERR frozen a"
+    expect send("ann", "MOVE far 0 0\nNUMBER far 7") == "OK 5\nCLASH 7 far a\nERR frozen a"
+    expect send("ann", "ADD c 0 0 0 1 0").ends_with("HELD 6")
     expect send("bo", "THAW a\nACCEPT 3") == "OK 7\nOK 8"
   })
 }
