@@ -1,5 +1,5 @@
 // At 0 dBm, two cells are neighbors if they're less than 200 m apart.
-import ./helpers { ask, clump, commit, state_after }
+import ./helpers { ask, clump, commit, rearrangement, state_after, trio }
 import ./state { State }
 
 // Returns each cell's x and identity, as in "a 100 7, b 0 1".
@@ -18,11 +18,8 @@ test "identities can be swapped, but a repair changes none that's given or froze
   expect cells_of(state) == "a 0 2, b 100 1"
 }
 
-const three: List<Text> = ["ADD a 0 0 0 1 7", "ADD b 900 0 0 1 7", "ADD old 2000 0 0 1 0"]
-const rearrangement: List<Text> = ["MOVE a 600 0", "ADD hub 750 0 0 1", "REMOVE old"]
-
 test "a batch that would clash is held as one proposal, and accepted as one change" {
-  var state = state_after(three)
+  var state = state_after(trio)
   expect commit(edit state, rearrangement) == """
     PROPOSAL 4 ann
     EDIT a 600 0 0 1 7
@@ -38,7 +35,7 @@ test "a batch that would clash is held as one proposal, and accepted as one chan
 }
 
 test "a cell that the batch doesn't name gives way to a frozen one that it does" {
-  var state = state_after(three + ["FREEZE a t"])
+  var state = state_after(trio + ["FREEZE a t"])
   expect commit(edit state, rearrangement).ends_with("via hub\nRENUMBER b 1\nHELD 5")
 }
 
@@ -68,20 +65,20 @@ test "two given identities are shown to clash, even if each also clashes with a 
 }
 
 test "of two frozen cells, the one that the batch doesn't name is blamed" {
-  var state = state_after(three + ["FREEZE a t", "FREEZE b t"])
+  var state = state_after(trio + ["FREEZE a t", "FREEZE b t"])
   expect commit(edit state, ["MOVE a 800 0"]) == "CLASH 7 a b\nERR frozen b"
   expect commit(edit state, ["MOVE b 100 0"]) == "CLASH 7 a b\nERR frozen a"
 }
 
 test "a cell that's added and removed again is dropped, but never someone else's of that name" {
-  var state = state_after(three)
+  var state = state_after(trio)
   expect commit(edit state, ["ADD z 0 0 0 2", "MOVE a 800 0", "REMOVE z"]).contains("\nDROP z\n")
   expect ask(edit state, "ADD z 0 0 0 2", "bo") == "OK 5"
   expect ask(edit state, "ACCEPT 4") == "ERR stale z"
 }
 
 test "a batch counts as one of its engineer's 20 proposals" {
-  var state = state_after(three)
+  var state = state_after(trio)
   for id in 4..=24 {
     expect commit(edit state, rearrangement).ends_with("HELD {id}")
   }

@@ -1,5 +1,5 @@
 // At 0 dBm, two cells are neighbors if they're less than 200 m apart.
-import ./helpers { ask, state_after }
+import ./helpers { ask, pair, state_after }
 
 test "SHOW lists a cell's neighbors" {
   var state = state_after([
@@ -95,7 +95,7 @@ test "only the engineer who froze a cell can end its freeze" {
 }
 
 test "a clash between two frozen cells is shown and refused" {
-  var state = state_after(["ADD a 0 0 0 1 7", "ADD b 900 0 0 1 7", "FREEZE a t1", "FREEZE b t2"])
+  var state = state_after(pair + ["FREEZE a t1", "FREEZE b t2"])
   expect ask(edit state, "MOVE b 100 0") == "CLASH 7 b a\nERR frozen a"
 }
 
@@ -103,7 +103,7 @@ test "a clash between two frozen cells is shown and refused" {
 
 // In proposal 4, b moves next to a, and a is renumbered to 0.
 fn state_with_proposal() -> State {
-  var state = state_after(["ADD a 0 0 0 1 7", "ADD b 900 0 0 1 7", "FREEZE b t1"])
+  var state = state_after(pair + ["FREEZE b t1"])
   expect ask(edit state, "MOVE b 100 0").ends_with("RENUMBER a 0\nHELD 4")
   state
 }

@@ -1,5 +1,5 @@
 // At 0 dBm, two cells are neighbors if they're less than 200 m apart.
-import ./helpers { clump, state_after }
+import ./helpers { clump, pair, state_after }
 import ./replies
 
 fn parse_edit(line: Str) -> Edit {
@@ -24,8 +24,6 @@ fn ending_after(setup: [Text], lines: [Text]) -> Text {
 
   cells.join(", ")
 }
-
-const pair: List<Text> = ["ADD a 0 0 0 1 7", "ADD b 900 0 0 1 7"]
 
 test "each edit sees the ones before it" {
   expect ending_after(pair, ["MOVE b 5 0", "NUMBER b 3", "MOVE b 6 0"]) == "b 6 3"

@@ -8,6 +8,14 @@ import ./proposals { Proposal }
 import ./replies
 import ./state { State }
 
+// Two cells with one identity, which are too far apart to clash.
+pub const pair: List<Text> = ["ADD a 0 0 0 1 7", "ADD b 900 0 0 1 7"]
+
+pub const trio: List<Text> = pair + ["ADD old 2000 0 0 1 0"]
+
+// As a batch on `trio`, this is held, since the hub joins a and b.
+pub const rearrangement: List<Text> = ["MOVE a 600 0", "ADD hub 750 0 0 1", "REMOVE old"]
+
 // Returns the reply without its last line ending. As in the server, a refusal saves nothing.
 pub fn ask(edit state: State, line: Str, engineer: Name = "ann") -> Text {
   var batch: Batch? = none

@@ -5,6 +5,7 @@ import server/scenarios {
   write_bytes, write_bytes_until,
 }
 import ./clients { last_line, queue, receive, restart_after, send, sign_in, token_of }
+import ./helpers { rearrangement, trio }
 
 with scenarios
 
@@ -358,9 +359,6 @@ test "a mirror works inside a batch, and shows only what's saved" {
   })
 }
 
-const three_cells = "ADD a 0 0 0 1 7\nADD b 900 0 0 1 7\nADD old 2000 0 0 1 0"
-const rearrangement = "MOVE a 600 0\nADD hub 750 0 0 1\nREMOVE old"
-
 const held_batch = """
   PROPOSAL 4 ann
   EDIT a 600 0 0 1 7
@@ -372,8 +370,8 @@ const held_batch = """
 
 test "a held batch is mirrored, checked again and kept across a restart as a whole" {
   with_server(() => {
-    _ = send("ann", three_cells)
-    queue("ann", rearrangement)
+    _ = send("ann", trio.join("\n"))
+    queue("ann", rearrangement.join("\n"))
     expect send("ann", "COMMIT") == "{held_batch}\nHELD 4"
     expect send("bo", "WATCH 1900 -100 2100 100")
       == "OK 4\nSTEP 4\nCELL old 2000 0 0 1 0\n{held_batch}\nEND"
@@ -508,7 +506,7 @@ test "of two edits that clash only with each other, one is held" {
 
 test "of two batches that are committed at once, the second is tried on what the first left" {
   with_server(() => {
-    _ = send("ann", three_cells)
+    _ = send("ann", trio.join("\n"))
     queue("ann", "MOVE a 0 50\nREMOVE old")
     queue("bo", "MOVE b 900 50\nREMOVE old")
     replies = race("COMMIT", "COMMIT")
@@ -691,7 +689,7 @@ test "whatever fails, any other command is kept if it was confirmed, and is neve
 test "whatever fails, a batch is saved whole or not at all, and is kept if anyone heard of it" {
   set_time_limit(120s)
   with_server(() => {
-    _ = send("ann", three_cells)
+    _ = send("ann", trio.join("\n"))
     (x, is_accepted) = each((1_200, false), (600, true))
     queue("ann", "MOVE a {x} 0\nADD hub 750 0 0 1\nREMOVE old")
     if is_accepted { expect send("ann", "COMMIT").ends_with("HELD 4") }

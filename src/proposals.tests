@@ -1,10 +1,7 @@
-import ./helpers { ask, ballast, commit, state_after }
-import ./state { State }
+import ./helpers { ask, ballast, commit, pair, state_after }
 
 const clashing_edit = "MOVE b 100 0"  // Its proposal has three lines.
 const refused = "CLASH 7 b a\nERR backlog"
-
-fn two_cells() -> State { state_after(["ADD a 0 0 0 1 7", "ADD b 900 0 0 1 7"]) }
 
 // Adds proposal 0, so that there's room for this many more lines. Unlike `add`, it can pass the
 // limit, as an older build could.
@@ -14,7 +11,7 @@ fn Proposals.leave_room(edit self, room: Int) {
 }
 
 test "the open proposals can have 1,200,000 lines between them, whoever made them" {
-  var state = two_cells()
+  var state = state_after(pair)
   room = each(6, 7)
   state.proposals.leave_room(room)
   expect ask(edit state, clashing_edit).ends_with("HELD 3")
@@ -30,7 +27,7 @@ test "the open proposals can have 1,200,000 lines between them, whoever made the
 }
 
 test "room is counted after the author's oldest has closed, but a refusal closes none" {
-  var state = two_cells()
+  var state = state_after(pair)
   for id in 3..=22 { expect ask(edit state, clashing_edit).ends_with("HELD {id}") }
 
   state.proposals.leave_room(0)
@@ -43,7 +40,7 @@ test "room is counted after the author's oldest has closed, but a refusal closes
 }
 
 test "over the limit, only new proposals are refused, until enough have been closed" {
-  var state = two_cells()
+  var state = state_after(pair)
   for id in 3..=5 { expect ask(edit state, clashing_edit).ends_with("HELD {id}") }
 
   state.proposals.leave_room(-6)

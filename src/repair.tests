@@ -1,6 +1,6 @@
 // At 0 dBm, two cells are neighbors if they're less than 200 m apart.
 import ./cells { Signal }
-import ./helpers { ask, clump, state_after }
+import ./helpers { ask, clump, pair, state_after }
 
 // Returns the repair for moving a cell, as in "a 7>0 b 7>1", once the network has accepted it.
 fn repair_of_move(setup: [Text], name: Name, x: Int, y: Int, is_pinned: Bool = false) -> Text {
@@ -21,8 +21,6 @@ fn repair_of_move(setup: [Text], name: Name, x: Int, y: Int, is_pinned: Bool = f
     .map(it => "{it.name} {it.before?.identity else -1}>{it.after?.identity else -1}")
     .join(" ")
 }
-
-const pair: List<Text> = ["ADD a 0 0 0 1 7", "ADD b 900 0 0 1 7"]
 
 test "the cell that was moved gives way, unless it's frozen or pinned" {
   expect repair_of_move(pair, "b", 100, 0) == "b 7>0"

@@ -1,5 +1,5 @@
 // These break the rules in `State.rules` on purpose, which the commands never do.
-import ./helpers { ask, state_after }
+import ./helpers { ask, pair, state_after }
 
 fn is_saved(before: State, after: State) -> Bool {
   var tx = saved_state.fake_tx("", Moment.epoch())
@@ -17,7 +17,7 @@ test "a frozen cell can't be renumbered or removed, even by a change that thaws 
 }
 
 test "a frozen cell can only leave its name for a free one, with its settings and its freeze" {
-  before = state_after(["ADD a 0 0 0 1 7", "ADD b 900 0 0 1 7", "FREEZE a t1"])
+  before = state_after(pair + ["FREEZE a t1"])
   (requests, is_allowed) = each(
     ("RENAME a c", true),
     ("RENAME a c, THAW c", false),
