@@ -160,7 +160,7 @@ Three engineers' random requests, renames and batches, and two mirrors, are comp
 - That a refusal only blames a freeze if thawing leads to a repair, even where identities run out (src/crowded.tests).
 - The limits of 20 open proposals and 1,000 edits, that the backlog is counted after the author's oldest has closed, and the order of a batch's lines and of its new cells' numbers.
 
-The whole server is run on a simulated network and disk (src/main.tests), or for real, to cover:
+The whole server is run on a simulated network and disk (src/main.tests and src/scenes/), or for real, to cover:
 - When a connection's mirror catches up, and that its step is sent whole.
 - Wrong and replaced tokens, that a token isn't sent back, logged or saved, and the time limits on clients.
 - Engineers acting at once, and that a confirmed change survives a crash or a power failure, which never leaves part of a batch, or a renamed cell under both names or neither.
