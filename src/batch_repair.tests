@@ -1,5 +1,5 @@
 // At 0 dBm, two cells are neighbors if they're less than 200 m apart.
-import ./helpers { ask, clump, commit, rearrangement, state_after, trio }
+import ./helpers { ask, clump, commit, pair, rearrangement, state_after, trio }
 import ./state { State }
 
 // Returns each cell's x and identity, as in "a 100 7, b 0 1".
@@ -37,6 +37,21 @@ test "a batch that would clash is held as one proposal, and accepted as one chan
 test "a cell that the batch doesn't name gives way to a frozen one that it does" {
   var state = state_after(trio + ["FREEZE a t"])
   expect commit(edit state, rearrangement).ends_with("via hub\nRENUMBER b 1\nHELD 5")
+}
+
+const held_with_b_given = "PROPOSAL 3 ann\nEDIT b 100 0 0 1 7\nCLASH 7 a b\nRENUMBER a 0\nHELD 3"
+
+test "a NUMBER gives a cell its identity, even if it already had it" {
+  var state = state_after(pair)
+  expect commit(edit state, ["MOVE b 100 0", "NUMBER b 7"]) == held_with_b_given
+}
+
+test "a new freeze doesn't stop a batch that removes its cell and adds it with the same identity" {
+  var state = state_after(pair)
+  expect commit(edit state, ["REMOVE b", "ADD b 100 0 0 1 7"]) == held_with_b_given
+  expect ask(edit state, "FREEZE b t", "bo") == "OK 4"
+  expect ask(edit state, "ACCEPT 3") == "OK 5"
+  expect ask(edit state, "SHOW b") == "CELL b 100 0 0 1 7 frozen bo t\nNEIGHBOR a 0\nOK 5"
 }
 
 test "a cell keeps its identity if the only one that it clashes with has given way" {

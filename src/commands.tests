@@ -153,6 +153,16 @@ test "a proposal to add a cell doesn't replace one that has taken its name" {
   expect ask(edit state, "ACCEPT 2") == "ERR stale b"
 }
 
+test "a proposal to add a cell can be accepted once its name is free again" {
+  var state = state_after(["ADD a 0 0 0 1 7"])
+  expect ask(edit state, "ADD z 100 0 0 1 7")
+    == "PROPOSAL 2 ann z 100 0 0 1 7\nCLASH 7 z a\nRENUMBER a 0\nHELD 2"
+  expect ask(edit state, "ADD z 5000 0 0 1 3", "bo") == "OK 3"
+  expect ask(edit state, "REMOVE z", "bo") == "OK 4"
+  expect ask(edit state, "ACCEPT 2") == "OK 5"
+  expect ask(edit state, "SHOW z") == "CELL z 100 0 0 1 7\nNEIGHBOR a 0\nOK 5"
+}
+
 test "an engineer's 21st proposal closes their own oldest" {
   var state = state_with_proposal()
   for id in 5..=25 {

@@ -82,6 +82,15 @@ test "a line that isn't a command closes the connection, and the lines after it 
   })
 }
 
+test "a line can have 1,024 bytes before its newline, and no more" {
+  with_server(() => {
+    if each(false, true) { _ = send("ann", "WATCH 0 0 0 0") }
+    expect send("ann", "SHOW a".pad_end(1_024)) == "ERR missing a"
+    reply = write_bytes("ann", "{"SHOW a".pad_end(1_025)}\n", 1s)
+    expect reply.bytes() == "ERR long\n" and reply.is_closed()
+  })
+}
+
 test "a change that can't be saved isn't seen" {
   with_server(() => {
     sign_in("cy")

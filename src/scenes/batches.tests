@@ -1,5 +1,5 @@
 // Batches, as their own connection and other engineers see them.
-import server/scenarios { close, send_sigterm }
+import server/scenarios { close, send_sigterm, write_bytes }
 import ../helpers { rearrangement, trio }
 import ../main { with_server }
 import ./clients { last_line, queue, receive, restart_after, send, sign_in, token_of }
@@ -45,6 +45,29 @@ test "a batch belongs to its connection, and is dropped with it" {
     close("ann")
     sign_in("ann")
     expect send("ann", "COMMIT\nSHOW a") == "ERR nobatch\nERR missing a"
+  })
+}
+
+test "a blank line closes the connection, and so drops its batch" {
+  with_server(() => {
+    expect send("ann", "ADD a 0 0 0 1 1") == "OK 1"
+    queue("ann", "MOVE a 5 5")
+    reply = write_bytes("ann", "\n", 1s)
+    expect reply.bytes() == "ERR unknown\n" and reply.is_closed()
+
+    close("ann")
+    sign_in("ann")
+    expect send("ann", "COMMIT\nSHOW a") == "ERR nobatch\nCELL a 0 0 0 1 1\nOK 1"
+  })
+}
+
+test "a batch that ends where it began is a revision, but sends no step" {
+  with_server(() => {
+    expect send("ann", "ADD a 0 0 0 1 1") == "OK 1"
+    expect send("bo", "WATCH -10 -10 10 10") == "OK 1\nSTEP 1\nCELL a 0 0 0 1 1\nEND"
+    queue("ann", "MOVE a 5 5\nMOVE a 0 0")
+    expect send("ann", "COMMIT") == "OK 2"
+    expect receive("bo") == ""
   })
 }
 
