@@ -8,19 +8,9 @@ import pathlib
 import sys
 
 sys.path.insert(0, str(pathlib.Path(__file__).resolve().parents[1] / "test"))
-from backlog import MEMORY, check_backlog, name
+from backlog import MEMORY, check_backlog
 from harness import ENGINEERS, Client, open_proposal_ids, running_server
-
-DISTRICTS = range(19)
-TOWERS = [f"ADD {name(f't{d}')} {50_000 * d + 2875} 2625 60 1" for d in DISTRICTS]
-
-
-def add_districts():
-    editor = Client()
-    for d in DISTRICTS:
-        sites = [f"{50_000 * d + 250 * (i % 23)} {250 * (i // 23)}" for i in range(500)]
-        adds = [f"ADD {name(f'c{d}-{i}')} {site} 0 1 7" for i, site in enumerate(sites)]
-        assert editor.commit(adds) == [f"OK {d + 1}"]
+from networks import districts, towers
 
 
 def propose_towers():
@@ -29,7 +19,7 @@ def propose_towers():
     for engineer in ENGINEERS[:6]:
         client = Client(engineer)
         for _ in range(20):
-            *lines, verdict = client.commit(TOWERS)
+            *lines, verdict = client.commit(towers())
             if verdict.startswith("HELD "):
                 held.append(int(verdict.split()[1]))
             else:
@@ -40,7 +30,7 @@ def propose_towers():
 
 def check_largest_proposals():
     with running_server(STET_MEMORY=MEMORY) as server:
-        add_districts()
+        Client().run_in_batches(districts())
         held = propose_towers()
         server.terminate()
         assert server.wait(30) == 0
@@ -50,7 +40,7 @@ def check_largest_proposals():
         client.run_all(["ADD y -800000 0 0 2 1"])
         assert open_proposal_ids() == held
         client.run_all([f"REJECT {id}" for id in held])
-        assert client.commit(TOWERS)[-1].startswith("HELD ")
+        assert client.commit(towers())[-1].startswith("HELD ")
     print(f"{len(held)} were held, and could be rejected after a restart")
 
 
@@ -58,7 +48,7 @@ def main():
     check_largest_proposals()
 
     # Each list of these is just over a megabyte, and is given two when it's read back.
-    check_backlog(districts=18, size=490, other_edits=0, is_killed=False)
+    check_backlog(district_count=18, size=490, other_edits=0, is_killed=False)
 
 
 main()

@@ -4,25 +4,12 @@ import random
 import shutil
 
 from harness import ENGINEERS, EVERYWHERE, MAX_CELLS, Client, open_proposal_ids, running_server
+from networks import districts, long_name, names_in, towers
 
 # These are README.md's figures.
 MEMORY = "512M"
 MAX_LINES = 1_200_000
 VIEWERS = 25
-
-
-def name(text):
-    return text.ljust(32, "_")  # As long as a name can be.
-
-
-def add_districts(districts, size):
-    """Returns the cells' names, and edits that would make each district's cells all clash."""
-    editor, names = Client(), []
-    for d in range(districts):
-        sites = {name(f"c{d}-{i}"): f"{50_000 * d + i % 23 * 250} {i // 23 * 250}" for i in range(size)}
-        assert editor.commit([f"ADD {c} {site} 0 1 7" for c, site in sites.items()]) == [f"OK {d + 1}"]
-        names += sites
-    return names, [f"ADD {name(f't{d}')} {50_000 * d + 2875} 2625 60 1" for d in range(districts)]
 
 
 def propose_until_refused(batch):
@@ -43,10 +30,9 @@ def propose_until_refused(batch):
 
 def fill_and_freeze(names):
     editor = Client()
-    rest = [name(f"r{i}") for i in range(MAX_CELLS - len(names))]
+    rest = [long_name(f"r{i}") for i in range(MAX_CELLS - len(names))]
     adds = [f"ADD {cell} {i * 200 - 999_000} -900000 0 262143 503" for i, cell in enumerate(rest)]
-    for at in range(0, len(adds), 1_000):
-        assert editor.commit(adds[at : at + 1_000])[-1].startswith("OK")
+    editor.run_in_batches(adds)
     editor.run_all([f"FREEZE {cell} {cell}" for cell in names + rest])
     return rest[0]
 
@@ -65,13 +51,14 @@ def check_serving(ids, spare):
     editor.run_all([f"REJECT {id}" for id in ids])
 
 
-def check_backlog(districts, size, other_edits, is_killed):
+def check_backlog(district_count, size, other_edits, is_killed):
     shutil.rmtree("data", ignore_errors=True)
     with running_server(STET_MEMORY=MEMORY) as server:
-        names, towers = add_districts(districts, size)
-        others = [f"ADD {name(f'o{i}')} {i * 300} 900000 0 2 1" for i in range(other_edits)]
-        ids = propose_until_refused(towers + others)
-        spare = fill_and_freeze(names)
+        islands = districts(district_count, size)
+        Client().run_in_batches(islands)
+        others = [f"ADD {long_name(f'o{i}')} {i * 300} 900000 0 2 1" for i in range(other_edits)]
+        ids = propose_until_refused(towers(district_count) + others)
+        spare = fill_and_freeze(names_in(islands))
         if not is_killed:
             server.terminate()
             assert server.wait(30) == 0

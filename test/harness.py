@@ -11,6 +11,7 @@ import threading
 PORT = int(os.environ["PORT"])
 ENGINEERS = ["ann"] + [f"engineer{i}" for i in range(199)]
 MAX_CELLS = 10_000
+MAX_EDITS = 1_000
 EVERYWHERE = "-1000000 -1000000 1000000 1000000"
 
 
@@ -66,6 +67,12 @@ class Client:
     def commit(self, edits):
         """Sends the edits as a batch, and returns the reply to its COMMIT."""
         return self.ask_all(["BEGIN"] + edits + ["COMMIT"])[-1]
+
+    def run_in_batches(self, edits):
+        """This is quicker than one at a time."""
+        for at in range(0, len(edits), MAX_EDITS):
+            begun, *_, committed = self.ask_all(["BEGIN"] + edits[at : at + MAX_EDITS] + ["COMMIT"])
+            assert committed == [f"OK {int(begun[-1].split()[1]) + 1}"], committed[-1]
 
     def watch(self, area):
         assert self.ask(f"WATCH {area}")[-1].startswith("OK")

@@ -5,6 +5,9 @@ import threading
 import time
 
 from harness import EVERYWHERE, MAX_CELLS, Client, running_server
+from networks import district, tower, tower_name
+
+TOWER = tower_name(0)
 
 
 @contextlib.contextmanager
@@ -20,15 +23,14 @@ def count(lines, word):
 
 def fill_network(editor):
     # 503 islands with one identity, all within reach of a tower on another channel.
-    islands = [f"ADD island{i} {i % 23 * 250} {i // 23 * 250} 0 1 7" for i in range(503)]
-    tower = ["ADD tower 2875 2625 60 2 0"]
+    islands = district(0, 503) + [f"{tower(0, channel=2)} 0"]
 
     # The rest is a town, in which each cell has about twenty neighbors.
     town = [
         f"ADD town{i} {100_000 + i % 100 * 75} {i // 100 * 75} 0 1"
-        for i in range(MAX_CELLS - len(islands) - len(tower))
+        for i in range(MAX_CELLS - len(islands))
     ]
-    editor.run_all(islands + tower + town[:-1])
+    editor.run_all(islands + town[:-1])
 
     # This is proposed while there's still room for it, and reserves none.
     verdict, proposal = editor.ask("ADD late 0 0 0 1 7")[-1].split()
@@ -41,7 +43,7 @@ def fill_network(editor):
 
 def check_largest_repair(editor, viewers):
     with timed("proposing 502 renumberings"):
-        proposal = editor.ask("TUNE tower 1")
+        proposal = editor.ask(f"TUNE {TOWER} 1")
     assert count(proposal, "RENUMBER") == 502, proposal[-1]
     for viewer in viewers:
         assert viewer.read_step()[1:-1] == proposal[:-1]
@@ -53,8 +55,8 @@ def check_largest_repair(editor, viewers):
             assert len({cell[4] for name, cell in viewer.cells.items() if "town" not in name}) == 504
 
     with timed("refusing a move that would give the tower the whole town as neighbors"):
-        assert editor.ask("MOVE tower 103750 3750")[-1] == "ERR exhausted tower"
-    assert count(editor.ask("SHOW tower"), "NEIGHBOR") == 503
+        assert editor.ask(f"MOVE {TOWER} 103750 3750")[-1] == f"ERR exhausted {TOWER}"
+    assert count(editor.ask(f"SHOW {TOWER}"), "NEIGHBOR") == 503
 
 
 def check_burst(editor, viewer):

@@ -2,9 +2,9 @@
 """Runs the built server with batches of 1,000 edits on a full network."""
 import time
 
-from harness import EVERYWHERE, MAX_CELLS, Client, running_server
+from harness import EVERYWHERE, MAX_CELLS, MAX_EDITS, Client, running_server
+from networks import districts, island_name, towers, town, town_site
 
-MAX_EDITS = 1_000
 MAX_SECONDS = 10
 
 
@@ -32,17 +32,14 @@ def names_on(lines, word):
     return [line.split()[1] for line in lines if line.startswith(f"{word} ")]
 
 
-def site(i):
-    return 150 * (i % 100), 150 * (i // 100)
-
-
 def check_town(client):
-    client.run_all(["ADD c{} {} {} 0 1 {}".format(i, *site(i), i % 504) for i in range(MAX_CELLS)])
+    client.run_all(town())
     extra = "ADD extra 900000 0 0 1"
     assert commit("one cell too many", client, [extra]) == ["ERR full"]
     assert commit("one in and one out", client, [extra, "REMOVE c9999"]) == ["OK 10001"]
 
-    moves = [f"MOVE c{i} {site(i)[0] + 2400} {site(i)[1] + 3000}" for i in range(MAX_EDITS + 1)]
+    sites = map(town_site, range(MAX_EDITS + 1))
+    moves = [f"MOVE c{i} {x + 2400} {y + 3000}" for i, (x, y) in enumerate(sites)]
     assert client.ask_all(["BEGIN"] + moves + ["COMMIT"])[-2:] == [["ERR large"], ["ERR spoiled"]]
 
     proposal = commit("moving ten rows onto others", client, moves[:-1])
@@ -60,11 +57,11 @@ def check_hopeless_batches(client):
     assert reply[-1] == "ERR exhausted c5000"
 
     removals = [f"REMOVE c{i}" for i in cells[:500]]
-    towers = [f"ADD t{i} 7500 7500 60 1" for i in range(500)]
-    reply = commit("500 towers with no identities", client, removals + towers)
+    adds = [f"ADD t{i} 7500 7500 60 1" for i in range(500)]
+    reply = commit("500 towers with no identities", client, removals + adds)
     assert reply == ["ERR exhausted t0"]
 
-    reply = commit("500 towers with one identity", client, removals + [f"{t} 7" for t in towers])
+    reply = commit("500 towers with one identity", client, removals + [f"{a} 7" for a in adds])
     assert reply[-1] == "ERR clash" and len(reply) < MAX_CELLS
 
 
@@ -72,16 +69,10 @@ def check_largest_repair(client):
     """Joins 19 districts of 500 cells with one identity, each by a tower."""
     client.watch(EVERYWHERE)
     assert client.ask("UNWATCH")[-1].startswith("OK")
-    edits = [f"REMOVE {name}" for name in client.cells]
-    for district in range(19):
-        x = 50_000 * district
-        edits += [f"ADD d{district}.{i} {x + i % 23 * 250} {i // 23 * 250} 0 1 7" for i in range(500)]
-    for at in range(0, len(edits), MAX_EDITS):
-        client.run_all(["BEGIN"] + edits[at : at + MAX_EDITS] + ["COMMIT"])
+    client.run_in_batches([f"REMOVE {name}" for name in client.cells] + districts())
 
-    towers = [f"ADD t{district} {50_000 * district + 2875} 2625 60 1" for district in range(19)]
-    powers = [f"POWER d{i % 19}.{i // 19} 30" for i in range(MAX_EDITS - len(towers))]
-    proposal = commit("the largest repair", client, towers + powers)
+    powers = [f"POWER {island_name(i % 19, i // 19)} 30" for i in range(MAX_EDITS - 19)]
+    proposal = commit("the largest repair", client, towers() + powers)
     assert len(names_on(proposal, "RENUMBER")) == 19 * 499
     accept(client, proposal)
 

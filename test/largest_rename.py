@@ -3,16 +3,13 @@
 import time
 
 from harness import EVERYWHERE, MAX_CELLS, Client, running_server
+from networks import long_name, town
 
-
-def long_name(i):
-    return f"site{i:028}"  # As long as a name can be.
+NEW_NAMES = {f"c{i}": long_name(f"site{i}") for i in range(MAX_CELLS)}
 
 
 def check_full_network(editor):
-    editor.run_all(
-        [f"ADD c{i} {150 * (i % 100)} {150 * (i // 100)} 0 1 {i % 504}" for i in range(MAX_CELLS)]
-    )
+    editor.run_all(town())
     assert editor.ask("RENAME c0 corner") == ["OK 10001"]
     assert editor.ask("ADD c0 900000 0 0 1") == ["ERR full"]
     assert editor.ask("RENAME corner c0") == ["OK 10002"]
@@ -20,14 +17,14 @@ def check_full_network(editor):
 
 def rename_every_cell(editor):
     """Returns the cells as they should then be. A viewer has each of them once after every step."""
-    editor.run_all([f"FREEZE c{i} {long_name(i)}" for i in range(MAX_CELLS)])
+    editor.run_all([f"FREEZE {old} {new}" for old, new in NEW_NAMES.items()])
     viewer = Client()
     viewer.watch(EVERYWHERE)
     settings = sorted(viewer.cells.values())
-    expected = {long_name(i): viewer.cells[f"c{i}"] for i in range(MAX_CELLS)}
+    expected = {new: viewer.cells[old] for old, new in NEW_NAMES.items()}
 
     start = time.monotonic()
-    editor.run_all([f"RENAME c{i} {long_name(i)}" for i in range(MAX_CELLS)])
+    editor.run_all([f"RENAME {old} {new}" for old, new in NEW_NAMES.items()])
     print(f"renaming {MAX_CELLS} frozen cells: {time.monotonic() - start:.2f} s", flush=True)
 
     while viewer.cells != expected:

@@ -33,15 +33,9 @@ def check_areas(viewer, label, areas):
         assert ratio <= MAX_RATIO, (label, area, ratio)
 
 
-def add_in_batches(client, adds):
-    """This is quicker than one at a time."""
-    for at in range(0, len(adds), 1_000):
-        client.run_all(["BEGIN"] + adds[at : at + 1_000] + ["COMMIT"])
-
-
 def check_town_with_tower(client):
     town = [f"ADD c{i} {i % 100 * 75} {i // 100 * 75} 0 1" for i in range(MAX_CELLS - 1)]
-    add_in_batches(client, town + ["ADD tower 3750 1000 60 2"])
+    client.run_in_batches(town + ["ADD tower 3750 1000 60 2"])
     check_areas(client, "a town with a tower", ["0 0 7500 3750"])
 
 
@@ -58,7 +52,7 @@ def check_drawn_network(client, rng):
     towers += [f"{rng.randrange(east)} -7000 60 {rng.randrange(channels)}" for _ in range(80)]
 
     adds = [f"ADD c{i} {cell}" for i, cell in enumerate(cells + towers)]
-    add_in_batches(client, adds[: len(cells)])
+    client.run_in_batches(adds[: len(cells)])
     client.ask_all(adds[len(cells) :])  # A tower may find no free identity.
 
     label = f"{columns} columns, slant {slant}, {channels} channels, powers {powers}"

@@ -5,13 +5,9 @@ import socket
 import time
 
 from harness import EVERYWHERE, MAX_CELLS, Client, running_server
+from networks import long_name, town
 
-
-def site(i):
-    return f"{150 * (i % 100)} {150 * (i // 100)}"
-
-
-A, B = "a" * 32, "b" * 32
+A, B = long_name("a"), long_name("b")
 
 # Each leaves the network as it was. {held} is the id of the proposal that its second edit makes.
 ROUNDS = {
@@ -97,9 +93,7 @@ def check_freezes():
 
 def main():
     with running_server() as server:
-        adds = [f"ADD c{i} {site(i)} 0 1 {i % 504}" for i in range(MAX_CELLS)]
-        for at in range(0, MAX_CELLS, 1_000):
-            assert Client().commit(adds[at : at + 1_000])[-1].startswith("OK")
+        Client().run_in_batches(town())
         check_each_kind(server)
         check_few_in_flight()
         check_freezes()

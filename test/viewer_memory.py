@@ -4,24 +4,18 @@ import random
 import shutil
 
 from harness import ENGINEERS, EVERYWHERE, MAX_CELLS, Client, running_server
+from networks import district, districts, long_name, names_in, tower, tower_name, towers
 
 # The listener counts on a few megabytes for each connection, so this is about twice enough.
 VIEWERS = 40
 MEMORY = str(512 << 20)
 
 
-def name(prefix, number):
-    return f"{prefix}{number:031}"  # As long as a name can be.
-
-
 def open_proposals(engineers, island_count):
     """Has each engineer open 20 proposals, each of which renumbers all but one of the islands."""
-    islands = [
-        f"ADD {name('i', i)} {i % 23 * 250} {i // 23 * 250} 0 1 7" for i in range(island_count)
-    ]
-    Client().run_all(islands + [f"ADD {name('t', 0)} 2875 2625 60 2 0"])
+    Client().run_all(district(0, island_count) + [f"{tower(0, channel=2)} 0"])
     for engineer in engineers:
-        replies = Client(engineer).ask_all([f"TUNE {name('t', 0)} 1"] * 20)
+        replies = Client(engineer).ask_all([f"TUNE {tower_name(0)} 1"] * 20)
         assert all(reply[-1].startswith("HELD") for reply in replies)
 
 
@@ -47,7 +41,7 @@ def check_viewers(cell_count, proposal_count):
 
 def check_drawn_mirror(rng):
     """Draws how many cells, freezes and proposals there are, and how large each proposal is."""
-    town = [name("c", i) for i in range(rng.choice([3_000, MAX_CELLS - 504]))]
+    town = [long_name(f"c{i}") for i in range(rng.choice([3_000, MAX_CELLS - 504]))]
     editor = Client()
     editor.run_all([f"ADD {cell} {i * 100} -900000 0 262143" for i, cell in enumerate(town)])
     editor.run_all([f"FREEZE {cell} {cell}" for cell in town[: rng.choice([1_000, len(town)])]])
@@ -59,18 +53,12 @@ def check_drawn_mirror(rng):
 
 def check_largest_batch():
     """A batch's proposal renumbers nearly every cell, and those are then frozen."""
-    editor = Client()
-    islands = [name("i", i) for i in range(19 * 500)]
-    for district in range(19):
-        sites = [f"{50_000 * district + i % 23 * 250} {i // 23 * 250}" for i in range(500)]
-        adds = [f"ADD {cell} {site} 0 1 7" for cell, site in zip(islands[500 * district :], sites)]
-        editor.run_all(["BEGIN"] + adds + ["COMMIT"])
-
-    towers = [f"ADD {name('t', i)} {50_000 * i + 2875} 2625 60 1" for i in range(19)]
+    editor, islands = Client(), districts()
+    editor.run_in_batches(islands)
     for _ in range(3):
-        assert editor.ask_all(["BEGIN"] + towers + ["COMMIT"])[-1][-1].startswith("HELD")
+        assert editor.commit(towers())[-1].startswith("HELD")
 
-    editor.run_all([f"FREEZE {island} {island}" for island in islands])
+    editor.run_all([f"FREEZE {island} {island}" for island in names_in(islands)])
     check_viewers(len(islands), 3)
 
 
