@@ -8,7 +8,7 @@ import pathlib
 import sys
 
 sys.path.insert(0, str(pathlib.Path(__file__).resolve().parents[1] / "test"))
-from backlog import MEMORY, check_backlog
+from backlog_check import MEMORY, check_backlog
 from harness import ENGINEERS, Client, open_proposal_ids, running_server
 from networks import districts, towers
 
