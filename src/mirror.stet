@@ -37,8 +37,6 @@ pub fn Mirror.new(area: Area) -> Mirror {
   Mirror { area }
 }
 
-pub fn Mirror.has_started(self) -> Bool { @revision is not none }
-
 pub fn Mirror.is_behind(self, state: State) -> Bool { @revision != state.revision }
 
 // Returns none if nothing that it shows has changed. There's always a first step, so that a client

@@ -2,7 +2,6 @@
 // only what's on disk.
 import error
 import net
-import tasks
 import server/auth_throttle
 import server/config
 import server/listener
@@ -11,23 +10,19 @@ import server/saved_state
 import ./batches { Batch }
 import ./cells { Name }
 import ./commands
-import ./mirror { Mirror }
-import ./pacing
+import ./input
 import ./refusal { Refusal }
 import ./replies
 import ./state { State, database }
-
-const max_line_size = 1_024
-
-// Catching up reads the whole network, so a mirror then rests, until a request arrives or for this
-// many times as long as it took. Otherwise each edit in a burst would wait for every mirror.
-const rest_per_work = 150
-const max_rest = 500ms
-const never_woken = tasks.Notify.new()
+import ./viewers { Viewer }
 
 pub const options: listener.Options = listener.Options {
   files_per_connection: 0,
-  memory_per_connection: 5 << 20,  // A mirror and its step may each hold every cell.
+
+  // This isn't a limit on a connection. It only sets how many are let in, which is as many as fit
+  // in half of the memory: about 50 with 512 MB. README.md's 7 MB is for a mirror of a full, frozen
+  // network with the longest names. Most need far less, and 7 here would let in only about 35.
+  memory_per_connection: 5 << 20,
   request_read_timeout: 30s,
   shutdown_timeout: 4s,
 }
@@ -44,15 +39,15 @@ pub fn handle_connection(edit connection: listener.Connection, tokens: config.To
 
   // An engineer may be silent for hours. TCP keepalive drops a dead connection.
   connection.idle_timeout = forever
-  var watched: Mirror? = none, batch: Batch? = none, caught_up = Clock.monotonic()
+  var viewer: Viewer? = none, batch: Batch? = none
   loop {
-    line = if edit watched is some(mirror) and not can_wait(mirror, caught_up, connection, batch) {
-      read_while_mirroring(edit connection, edit mirror, edit caught_up)
+    line = if edit viewer is some(it) {
+      it.read_request(edit connection, batch)
     } else {
-      read_request(edit connection)
+      input.read_line(edit connection)
     }
 
-    reply = respond(engineer, edit watched, edit batch, line) catch e {
+    reply = respond(engineer, edit viewer, edit batch, line) catch e {
       match e {
         // The client may be speaking another protocol, so its later lines mustn't run as commands.
         Refusal(:unknown) => return connection.send(replies.refused(:unknown))
@@ -64,17 +59,12 @@ pub fn handle_connection(edit connection: listener.Connection, tokens: config.To
       }
     }
 
-    if watched is none { connection.send(reply) } else { reply_to_viewer(edit connection, reply) }
+    if edit viewer is some(it) {
+      it.send_reply(edit connection, reply)
+    } else {
+      connection.send(reply)
+    }
   }
-}
-
-// First takes in any input that has arrived, so that `can_wait` sees it. The reply then leaves at
-// once, as a client that keeps a few requests in flight needs it to send another.
-fn reply_to_viewer(edit connection: listener.Connection, reply: Str) {
-  // If the client has stopped sending, it still gets its reply, and the next read ends the session.
-  _ = connection.wait_for_input_or(never_woken, 0s, () => false) catch _ {}
-  connection.send(reply)
-  connection.flush()
 }
 
 // Reads the first line, and returns the engineer whose token it has. Any other client is told why
@@ -86,7 +76,7 @@ fn sign_in(edit connection: listener.Connection, tokens: config.Tokens) -> Name?
     }
   }
 
-  line = read_request(edit connection).utf8_lossy()
+  line = input.read_line(edit connection).utf8_lossy()
   ["HELLO", token] = line.words().list() else {
     connection.send("ERR hello\n")
     return none
@@ -101,61 +91,7 @@ fn sign_in(edit connection: listener.Connection, tokens: config.Tokens) -> Name?
   none
 }
 
-fn read_request(edit connection: listener.Connection) -> List<u8> {
-  connection.mark_idle()  // A shutdown doesn't wait for a connection that is between requests.
-  connection.read_line(max_line_size)
-}
-
-// Whether the mirror's next step can wait for another request. Nothing has been read since before
-// the last reply was sent, so a client whose next line is already here didn't wait for that reply.
-fn can_wait(
-  mirror: Mirror,
-  caught_up: MonotonicTime,
-  connection: listener.Connection,
-  batch: Batch?,
-) -> Bool {
-  (line, some(_)) = connection.buffered().cut('\n') else return false
-  mirror.has_started()
-    and Clock.monotonic() - caught_up < pacing.max_delay
-    and pacing.can_go_first(line, batch, database.state())
-}
-
-// Sends steps until a request arrives. Only this task writes to the connection, so a step is never
-// mixed with a reply, and a client that reads slowly holds up nobody else.
-fn read_while_mirroring(
-  edit connection: listener.Connection,
-  edit mirror: Mirror,
-  edit caught_up: MonotonicTime,
-) -> List<u8> {
-  loop {
-    work = send_step(edit connection, edit mirror)
-    caught_up = Clock.monotonic()
-    connection.mark_idle()
-    _ = connection.wait_for_input_or(never_woken, min(work * rest_per_work, max_rest), () => false)
-
-    news = database.watch(state => mirror.is_behind(state)) catch e {
-      Log.line("can't watch for changes: {e}")
-      fail listener.EndReason.aborted
-    }
-
-    return connection.read_line_or(max_line_size, news.key, () => news.is_due()) else continue
-  }
-}
-
-// Returns how long it took to work the step out. The step isn't kept while the mirror waits.
-fn send_step(edit connection: listener.Connection, edit mirror: Mirror) -> Duration {
-  started = Clock.monotonic()
-  next = mirror.catch_up(database.state())
-  work = Clock.monotonic() - started
-  if next is some(step) {
-    replies.write_step(step, piece => connection.send(piece))
-    connection.flush()  // Or it would be held back while more requests are waiting.
-  }
-
-  work
-}
-
-fn respond(engineer: Name, edit watched: Mirror?, edit batch: Batch?, line: [u8]) -> Text {
+fn respond(engineer: Name, edit viewer: Viewer?, edit batch: Batch?, line: [u8]) -> Text {
   claim before commands.run(_, asker, command) {
     asker == engineer and batches.is_called_for(old batch, line, command)
   }
@@ -172,11 +108,11 @@ fn respond(engineer: Name, edit watched: Mirror?, edit batch: Batch?, line: [u8]
   match batches.route(edit batch, line) {
     :show(name) => commands.show(database.state(), name)
     :watch(area) => {
-      watched = Mirror(area)
+      viewer = Viewer(area)
       replies.ok(database.state().revision)
     }
     :unwatch => {
-      watched = none
+      viewer = none
       replies.ok(database.state().revision)
     }
     :acknowledge => replies.ok(database.state().revision)
