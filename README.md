@@ -174,7 +174,7 @@ The whole server is run on a simulated network and disk (src/main.tests and src/
 
 ## The code
 - **cells**, **coverage** and **clashes** define a cell, overlap and a clash. Only **network** can change a cell.
-- **edits** works out where an edit or a batch ends. **repair** and **batch_repair** search for renumberings, and **proposals** holds them.
+- **edits** works out where an edit or a batch ends. **repair** and **batch_repair** search for renumberings, **identities** picks the new numbers, and **proposals** holds them.
 - **areas** and **mirror** work out what each viewer is sent, **groups** searches for overlaps for them, and **viewers** says when it's sent.
 - **requests** parses a line, **batches** queues it if a batch is open, **commands** carries it out, and **replies** writes the answer or the **refusal**. **promises** defines the terms of the commands' claims.
 - **state** has what's saved, **talk** handles a connection, and **main** starts the server.

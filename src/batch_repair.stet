@@ -5,9 +5,9 @@ import ./clashes { Clash }
 import ./coverage { overlap }
 import ./edits { Ending }
 import ./groups { Group }
+import ./identities { Identities }
 import ./network { Network }
 import ./refusal { Obstacle, Refusal }
-import ./repair { Identities }
 
 pub data Repair { clashes: List<Clash>, renumberings: List<Update> }
 
@@ -83,7 +83,7 @@ fn renumberings_for(
 
   // A thaw ends someone's test, so a freeze is only blamed if the repair would work without it.
   losers = giving_way(all, turns, given)
-  renumberings = repair.renumber(all, losers) catch e { fail Obstacle.exhausted(e.name) }
+  renumberings = identities.renumber(all, losers) catch e { fail Obstacle.exhausted(e.name) }
   for update in renumberings {
     if ended.freezes.has(update.name) { fail Obstacle.frozen(update.name) }
   }
@@ -96,7 +96,8 @@ fn giving_way(all: [NamedCell], turns: [NamedCell], given: Set<Name>) -> Set<Nam
   claim every name in result { not given.has(name) }
 
   // For each of `all`, the identities that have been kept by the cells that overlap it.
-  var kept_at = List<Identities>.filled(all.size, [false; identity_count]), losers = Set<Name>()
+  var kept_at = List<Identities>.filled(all.size, [false; identity_count])
+  var losers = Set<Name>()
   for (name, cell) in turns {
     var hubs = List<Int>()
     for at, (_, hub) in all {

@@ -2,10 +2,10 @@
 import ./cells { Cell, Identity, Name, Signal, Update }
 import ./clashes { Clash }
 import ./coverage
+import ./identities
 import ./network { Network }
 import ./promises { Plan, planned }
 import ./refusal { Refusal }
-import ./repair
 import ./requests { Change, Edit }
 
 pub fn changed_cell(
@@ -32,8 +32,9 @@ pub fn changed_cell(
     :add(signal, wanted) => {
       if network.cells.has(name) { fail refusal.Refusal.exists(name) }
       proof any_free_identity_fits(network, name)
-      identity =
-        wanted else repair.free_identity(network, signal) else fail refusal.Refusal.exhausted(name)
+      identity = wanted
+        else identities.free_identity(network, signal)
+        else fail refusal.Refusal.exhausted(name)
       cells.Cell { signal, identity }
     }
     :move(x, y) => with_signal(network.cell(name), signal => cells.Signal { ..signal, x, y })
@@ -49,14 +50,14 @@ proof fn any_free_identity_fits(network: network.Network, name: cells.Name) {
   require network.cells.row(name) is none
   claim every cell: cells.Cell {
     if promises.leaves_no_clash(network, name, cell) {
-      not repair.is_taken(network, cell.signal, cell.identity)
+      not identities.is_taken(network, cell.signal, cell.identity)
     }
   }
 
   claim every cell: cells.Cell, other: cells.Cell {
     if promises.leaves_no_clash(network, name, cell)
         and other.signal == cell.signal
-        and not repair.is_taken(network, other.signal, other.identity) {
+        and not identities.is_taken(network, other.signal, other.identity) {
       promises.leaves_no_clash(network, name, other)
     }
   }
@@ -209,7 +210,7 @@ fn number_new_cells(edit network: Network, unnumbered: Map<Name, Int>) {
   }
 
   in_order = network.list().sorted_by(((name, _)) => unnumbered.get(name) else -1)
-  numberings = repair.renumber(in_order, Set.of(unnumbered.keys())) catch e {
+  numberings = identities.renumber(in_order, Set.of(unnumbered.keys())) catch e {
     fail Refusal.exhausted(e.name)
   }
 

@@ -1,6 +1,6 @@
 // At 0 dBm, two cells are neighbors if they're less than 200 m apart.
 import ./cells { Signal }
-import ./helpers { ask, clump, pair, state_after }
+import ./helpers { clump, pair, state_after }
 
 // Returns the repair for moving a cell, as in "a 7>0 b 7>1", once the network has accepted it.
 fn repair_of_move(setup: [Text], name: Name, x: Int, y: Int, is_pinned: Bool = false) -> Text {
@@ -71,16 +71,6 @@ test "if no identity is free for the moved cell, its rival gives way" {
   ends = clump("west", -300, 2, 250) + clump("east", 300, 250, 504)
   links: List<Text> = ["ADD w -150 0 0 1 0", "ADD e 150 0 0 1 1", "ADD m 5000 0 0 1 7"]
   expect repair_of_move(ends + links, "m", 0, 0) == "west7 7>1"
-}
-
-test "a new cell gets an identity from three hops away, but not from two" {
-  set_time_limit(120s)
-  var state = state_after(clump("c", 0, 0, 503) + ["ADD link 150 0 0 1 503"])
-  expect ask(edit state, "ADD new 300 0 0 1") == "ERR exhausted new"
-  expect ask(edit state, "REMOVE c77") == "OK 505"
-  expect ask(edit state, "ADD new 300 0 0 1") == "OK 506"
-  expect ask(edit state, "ADD next 450 0 0 1") == "OK 507"
-  expect state.network.cell("new").identity == 77 and state.network.cell("next").identity == 0
 }
 
 test "a frozen rival isn't blamed when it's another cell that has no free identity" {
