@@ -17,11 +17,12 @@ pub fn find(ending: Ending) -> Repair {
       and every clash in result.clashes { ending.network.has(clash) }
   }
 
-  claim if fails :clash(found) | :unrepairable(found, _) {
+  claim if fails :clash(found, _) {
     every clash in found { ending.network.has(clash) }
   }
 
-  claim succeeds or fails :clash(_) | :unrepairable(_, _)
+  claim succeeds or fails :clash(_, _)
+  claim never fails :clash(_, some(:backlog))
 
   all = ending.network.list()
   named = Set.of(ending.updates.map(update => update.name))
@@ -35,11 +36,11 @@ pub fn find(ending: Ending) -> Repair {
   between_given = clashes.among(all.filter(((name, _)) => given.has(name)), hubs)
   if not between_given.is_empty() {
     others = found.filter(clash => not (given.has(clash.first) and given.has(clash.second)))
-    fail Refusal.clash(between_given + others)
+    fail Refusal.clash(between_given + others, none)
   }
 
   renumberings = renumberings_for(ending.network, named, given, found) catch obstacle {
-    fail Refusal.unrepairable(found, obstacle)
+    fail Refusal.clash(found, obstacle)
   }
 
   Repair { clashes: found, renumberings }
@@ -64,6 +65,7 @@ fn renumberings_for(
   found: [Clash],
 ) -> List<Update> fails Obstacle {
   claim if succeeds { renumbers_fairly(ended, given, result) }
+  claim never fails :backlog
 
   all = ended.list().sorted_by(((name, _)) => named.has(name))
   for (name, cell) in all {
@@ -83,7 +85,7 @@ fn renumberings_for(
 
   // A thaw ends someone's test, so a freeze is only blamed if the repair would work without it.
   losers = giving_way(all, turns, given)
-  renumberings = identities.renumber(all, losers) catch e { fail Obstacle.exhausted(e.name) }
+  renumberings = identities.renumber(all, losers)
   for update in renumberings {
     if ended.freezes.has(update.name) { fail Obstacle.frozen(update.name) }
   }

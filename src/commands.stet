@@ -60,7 +60,7 @@ pub fn run(edit state: State, engineer: Name, command: Command) -> Text {
     updates = proposal.edits + proposal.renumberings
     if (old state).network.is_ready_for(updates) and (old state).network.has_room_for(updates) {
       succeeds
-        or (fails :clash(found)
+        or (fails :clash(found, none)
           and state.network.follows((old state).network, updates)
           and state.network.has_all(found))
     }
@@ -95,8 +95,7 @@ pub fn run(edit state: State, engineer: Name, command: Command) -> Text {
   }
 
   // It's only refused for clashes that its end state has.
-  claim if command is :commit(batch)
-      and fails :clash(found) | :unrepairable(found, _) | :backlog(found) {
+  claim if command is :commit(batch) and fails :clash(found, _) {
     promises.ends_in_clashes((old state).network, batch, found)
   }
 
@@ -104,7 +103,7 @@ pub fn run(edit state: State, engineer: Name, command: Command) -> Text {
   // can stop it.
   claim if command is :commit(batch) {
     if promises.can_make_all((old state).network, batch) {
-      succeeds or fails :full | :exhausted(_) | :clash(_) | :unrepairable(_, _) | :backlog(_)
+      succeeds or fails :full | :exhausted(_) | :clash(_, _)
     } else {
       fails
     }
@@ -112,7 +111,7 @@ pub fn run(edit state: State, engineer: Name, command: Command) -> Text {
 
   // Only an edit or a batch is refused for the backlog, and only if holding it passed the limit.
   // The claims above rule that out for one with no clash.
-  claim if fails :backlog(_) {
+  claim if fails :clash(_, some(:backlog)) {
     command is :change(_, _) | :commit(_) and state.proposals.backlog() > 1_200_000
   }
 
@@ -178,11 +177,11 @@ fn change_cell(edit state: State, engineer: Name, name: Name, change: Change) ->
   after = edits.changed_cell(state.network, name, change)
   request = Update { name, before: state.network.cells.get(name), after }
   var changed = copy state.network
-  changed.apply([request]) catch :clash(found) {
+  changed.apply([request]) catch :clash(found, _) {
     proof promises.one_clash_is_enough(state.network, name, after, found)
     is_pinned = change is :add(_, _) | :set_identity(_)
     renumberings = repair.find(state.network, request, found, is_pinned) catch obstacle {
-      fail Refusal.unrepairable(found, obstacle)
+      fail Refusal.clash(found, obstacle)
     }
 
     proposal = Proposal {
@@ -209,21 +208,19 @@ fn commit(edit state: State, engineer: Name, batch: [Edit]) -> Text {
         and result == replies.proposal(state.revision, proposal) + replies.held(state.revision))
   }
 
-  claim if fails :clash(found) | :unrepairable(found, _) | :backlog(found) {
-    promises.ends_in_clashes((old state).network, batch, found)
-  }
+  claim if fails :clash(found, _) { promises.ends_in_clashes((old state).network, batch, found) }
 
   claim if promises.can_make_all((old state).network, batch) {
-    succeeds or fails :full | :exhausted(_) | :clash(_) | :unrepairable(_, _) | :backlog(_)
+    succeeds or fails :full | :exhausted(_) | :clash(_, _)
   } else {
     fails
   }
 
-  claim if fails :backlog(_) { state.proposals.backlog() > 1_200_000 }
+  claim if fails :clash(_, some(:backlog)) { state.proposals.backlog() > 1_200_000 }
 
   ending = edits.ending_of(state.network, batch)
   var changed = copy state.network
-  changed.apply(ending.updates) catch :clash(first) {
+  changed.apply(ending.updates) catch :clash(first, _) {
     prove every name: Name { changed.cells.row(name) == ending.network.cells.row(name) }
     prove ending.network.has(first[0])
     prove promises.is_planned(state.network, batch, first[0])

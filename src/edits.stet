@@ -96,7 +96,7 @@ pub fn ending_of(network: Network, edits: [Edit]) -> Ending {
     if succeeds and result.network.has(clash) { promises.is_planned(network, edits, clash) }
   }
 
-  claim never fails :clash(_) | :unrepairable(_, _) | :backlog(_)
+  claim never fails :clash(_, _)
   claim if succeeds {
     promises.can_make_all(network, edits) and network.is_ready_for(result.updates)
   }
@@ -161,7 +161,7 @@ fn Trial.make(edit self, at: Int, next: Edit) {
     }
   }
 
-  claim never fails :clash(_) | :unrepairable(_, _) | :backlog(_)
+  claim never fails :clash(_, _)
   claim succeeds == promises.can_make(old @network, (old self).plan_for(next.name), next)
   claim if succeeds { @network.keeps_frozen_identities(old @network) }
 
@@ -204,14 +204,15 @@ fn number_new_cells(edit network: Network, unnumbered: Map<Name, Int>) {
   }
 
   claim identical(network.freezes, (old network).freezes)
-  claim never fails :clash(_) | :unrepairable(_, _) | :backlog(_)
+  claim never fails :clash(_, _)
   claim if every name, _ in unnumbered { (old network).freezes.row(name) is none } {
     succeeds or fails :exhausted(_)
   }
 
   in_order = network.list().sorted_by(((name, _)) => unnumbered.get(name) else -1)
-  numberings = identities.renumber(in_order, Set.of(unnumbered.keys())) catch e {
-    fail Refusal.exhausted(e.name)
+  numberings = identities.renumber(in_order, Set.of(unnumbered.keys())) catch obstacle {
+    :exhausted(name) = obstacle else panic("`renumber` claims to fail in no other way")
+    fail Refusal.exhausted(name)
   }
 
   prove clashes.has_distinct_names(in_order)

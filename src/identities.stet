@@ -4,6 +4,7 @@ import ./cells { Cell, Channel, Identity, Name, NamedCell, Signal, Update, ident
 import ./clashes { confuses, has_distinct_names }
 import ./coverage { disks_overlap, overlap }
 import ./network { Network }
+import ./refusal { Obstacle }
 
 // For each identity, whether it's in the set.
 pub type Identities = [Bool; identity_count]
@@ -43,9 +44,6 @@ pub spec fn is_taken(network: Network, signal: Signal, identity: Identity) -> Bo
   }
 }
 
-// Every identity is in use within two hops of this cell.
-pub data Exhausted { name: Name }
-
 // Gives each loser, in the order of `all`, an identity that no cell within two hops has. It never
 // goes back on a choice, so when identities are nearly used up it can miss a numbering that exists.
 pub fn renumber(all: [NamedCell], losers: Set<Name>) -> List<Update> {
@@ -54,7 +52,7 @@ pub fn renumber(all: [NamedCell], losers: Set<Name>) -> List<Update> {
   }
 
   claim if succeeds and has_distinct_names(all) { are_free(result, all, losers) }
-  claim if succeeds { renumber_each_of(result, all, losers) }
+  claim if succeeds { renumber_each_of(result, all, losers) } else { fails :exhausted(_) }
 
   proof coverage.overlap_is_mutual()
 
@@ -84,7 +82,7 @@ pub fn renumber(all: [NamedCell], losers: Set<Name>) -> List<Update> {
       include(edit taken, heard)
     }
 
-    identity = least_used(settled, cell.signal.channel, taken) else fail Exhausted { name }
+    identity = least_used(settled, cell.signal.channel, taken) else fail Obstacle.exhausted(name)
     for done, (hub_name, _) in hubs {
       invariant if has_distinct_names(all) { are_heard(heard_at, all, settled) }
       invariant every (earlier, _) in hubs[..done] {

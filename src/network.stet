@@ -65,17 +65,17 @@ pub fn Network.list(self) -> List<NamedCell> { @cells.all().to_list() }
 // the network.
 pub fn Network.apply(edit self, updates: [Update]) {
   claim if succeeds and (old self).is_clash_free() { @is_clash_free() }
-  claim if fails :clash(_) { not @is_clash_free() }
-  claim if fails :clash(found) { @follows(old self, updates) and @has_all(found) }
+  claim if fails :clash(_, _) { not @is_clash_free() }
+  claim if fails :clash(found, _) { @follows(old self, updates) and @has_all(found) }
   claim if succeeds { @follows(old self, updates) }
   claim if succeeds { @keeps_frozen_identities(old self) }
   claim identical(@freezes, old @freezes)
   claim if (old self).is_ready_for(updates) and (old self).has_room_for(updates) {
-    succeeds or fails :clash(_)
+    succeeds or fails :clash(_, _)
   }
 
-  claim if (old self).is_ready_for(updates) { succeeds or fails :clash(_) | :full }
-  claim never fails :unrepairable(_, _) | :backlog(_)
+  claim if (old self).is_ready_for(updates) { succeeds or fails :clash(_, _) | :full }
+  claim never fails :clash(_, some(_))
 
   @put_all(updates)
   if @cells.size() > max_cells { fail Refusal.full }
@@ -88,7 +88,7 @@ pub fn Network.apply(edit self, updates: [Update]) {
     cell = @cells.get(update.name) else continue
     found = clashes.around(all, update.name, cell)
     proof @fits_if_clear(update.name, cell)
-    if not found.is_empty() { fail Refusal.clash(found) }
+    if not found.is_empty() { fail Refusal.clash(found, none) }
   }
 }
 
@@ -98,7 +98,7 @@ pub fn Network.put_all(edit self, updates: [Update]) {
   claim if succeeds { @follows(old self, updates) }
   claim if succeeds { @keeps_frozen_identities(old self) }
   claim identical(@freezes, old @freezes)
-  claim never fails :clash(_) | :unrepairable(_, _) | :backlog(_)
+  claim never fails :clash(_, _)
   claim if (old self).is_ready_for(updates) { succeeds }
   claim if succeeds { @cells.size() <= (old @cells).size() + growth(updates) }
 

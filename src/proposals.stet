@@ -86,7 +86,7 @@ pub fn Proposals.add(edit self, id: ProposalId, proposal: Proposal) {
   claim if @backlog() <= 1_200_000 {
     succeeds
   } else {
-    fails :backlog(found) and found == proposal.clashes
+    fails :clash(found, some(:backlog)) and found == proposal.clashes
   }
 
   claim (old self).open.row(id) is none and @open.row(id) == proposal
@@ -101,7 +101,7 @@ pub fn Proposals.add(edit self, id: ProposalId, proposal: Proposal) {
   @open.insert(id, proposal)
   if earlier.size >= max_open_per_engineer { @open.remove(earlier[0]) }
 
-  if @count_lines() > max_backlog { fail Refusal.backlog(proposal.clashes) }
+  if @count_lines() > max_backlog { fail Refusal.clash(proposal.clashes, :backlog) }
 }
 
 fn Proposals.count_lines(self) -> Int {

@@ -31,20 +31,14 @@ pub fn find(network: Network, update: Update, found: [Clash], is_pinned: Bool) -
   // disturbs other engineers less.
   rivals = found.filter(clash => clash.first == name).map(clash => clash.second)
   if not rivals.is_empty() and not is_pinned and not network.freezes.has(name) {
-    match renumber_from(network, channel, neighbors, [name]) {
-      :renumbered(renumberings) => return renumberings
-
-      // Two frozen neighbors share an identity. Trying the rivals can't help, and might blame one
-      // whose freeze isn't in the way.
-      :blocked(:frozen(twin)) => fail Obstacle.frozen(twin)
-      :blocked(:exhausted(_)) => {}
+    // If a freeze stops this, two frozen neighbors share an identity. Trying the rivals can't help
+    // then, and might blame one whose freeze isn't in the way.
+    return renumber_from(network, channel, neighbors, [name]) catch :exhausted(_) {
+      renumber_from(network, channel, neighbors, rivals)
     }
   }
 
-  match renumber_from(network, channel, neighbors, rivals) {
-    :renumbered(renumberings) => renumberings
-    :blocked(obstacle) => fail obstacle
-  }
+  renumber_from(network, channel, neighbors, rivals)
 }
 
 // Returns the cells on this cell's channel, with it in place of any that has its name.
@@ -58,17 +52,15 @@ fn channel_with(network: Network, name: Name, cell: Cell) -> List<NamedCell> {
   channel
 }
 
-type Attempt = renumbered(List<Update>) | blocked(Obstacle)
-
 // Renumbers the cells in `first`, and all but one of any other neighbors that share an identity.
 fn renumber_from(
   network: Network,
   channel: [NamedCell],
   neighbors: [NamedCell],
   first: [Name],
-) -> Attempt {
-  claim if result is :renumbered(updates) and has_distinct_names(channel) {
-    identities.renumber_cells_of(updates, channel) and every update in updates {
+) -> List<Update> {
+  claim if succeeds and has_distinct_names(channel) {
+    identities.renumber_cells_of(result, channel) and every update in result {
       network.freezes.row(update.name) is none
         and (first.has(update.name) or any (name, _) in neighbors { name == update.name })
     }
@@ -80,13 +72,10 @@ fn renumber_from(
   }
 
   // A thaw ends someone's test, so a freeze is only blamed if the repair would work without it.
-  renumberings = identities.renumber(channel, losers) catch e {
-    return :blocked(:exhausted(e.name))
-  }
-
+  renumberings = identities.renumber(channel, losers)
   for name in losers {
-    if network.freezes.has(name) { return :blocked(:frozen(name)) }
+    if network.freezes.has(name) { fail Obstacle.frozen(name) }
   }
 
-  :renumbered(renumberings)
+  renumberings
 }

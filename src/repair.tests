@@ -13,6 +13,7 @@ fn repair_of_move(setup: [Text], name: Name, x: Int, y: Int, is_pinned: Bool = f
     return match obstacle {
       :frozen(cell) => "frozen {cell}"
       :exhausted(cell) => "exhausted {cell}"
+      :backlog => panic("a repair doesn't look at the proposals")
     }
   }
 

@@ -4,7 +4,7 @@ import ./clashes { Clash }
 import ./mirror { Event, Step }
 import ./network { Freeze }
 import ./proposals { Proposal, ProposalId }
-import ./refusal { Refusal }
+import ./refusal { Obstacle, Refusal }
 
 const piece_size = 64 << 10
 
@@ -25,10 +25,7 @@ pub fn refused(refusal: Refusal) -> Text {
     :exhausted(name) => "ERR exhausted {name}\n"
     :frozen(name) => "ERR frozen {name}\n"
     :thawed(name) => "ERR thawed {name}\n"
-    :clash(found) => clash_lines(found) + "ERR clash\n"
-    :unrepairable(found, :frozen(name)) => clash_lines(found) + "ERR frozen {name}\n"
-    :unrepairable(found, :exhausted(name)) => clash_lines(found) + "ERR exhausted {name}\n"
-    :backlog(found) => clash_lines(found) + "ERR backlog\n"
+    :clash(found, obstacle) => clash_lines(found) + clash_verdict(obstacle)
     :closed(id) => "ERR closed {id}\n"
     :stale(name) => "ERR stale {name}\n"
     :batch => "ERR batch\n"
@@ -36,6 +33,15 @@ pub fn refused(refusal: Refusal) -> Text {
     :large => "ERR large\n"
     :spoiled => "ERR spoiled\n"
     :empty => "ERR empty\n"
+  }
+}
+
+fn clash_verdict(obstacle: Obstacle?) -> Text {
+  match obstacle {
+    none => "ERR clash\n"
+    some(:frozen(name)) => "ERR frozen {name}\n"
+    some(:exhausted(name)) => "ERR exhausted {name}\n"
+    some(:backlog) => "ERR backlog\n"
   }
 }
 
