@@ -1,5 +1,5 @@
 // Works out what an edit, or a batch of them, would do to the cells.
-import ./cells { Cell, Identity, Name, Signal, Update }
+import ./cells { Cell, Identity, Name, NamedCell, Signal, Update }
 import ./clashes { Clash }
 import ./coverage
 import ./identities
@@ -8,11 +8,7 @@ import ./promises { Plan, planned }
 import ./refusal { Refusal }
 import ./requests { Change, Edit }
 
-pub fn changed_cell(
-  network: network.Network,
-  name: cells.Name,
-  change: requests.Change,
-) -> cells.Cell {
+pub fn changed_cell(network: Network, name: Name, change: Change) -> Cell {
   claim if succeeds {
     promises.is_asked_for(change, network.cells.row(name), result)
   }
@@ -21,7 +17,7 @@ pub fn changed_cell(
     succeeds == ((network.cells.row(name) is none) == (change is :add(_, _)))
   }
 
-  claim every cell: cells.Cell {
+  claim every cell: Cell {
     if promises.is_asked_for(change, network.cells.row(name), cell)
         and promises.is_allowed(network, name, cell) {
       succeeds and promises.is_allowed(network, name, result)
@@ -30,31 +26,29 @@ pub fn changed_cell(
 
   match change {
     :add(signal, wanted) => {
-      if network.cells.has(name) { fail refusal.Refusal.exists(name) }
+      if network.cells.has(name) { fail Refusal.exists(name) }
       proof any_free_identity_fits(network, name)
-      identity = wanted
-        else identities.free_identity(network, signal)
-        else fail refusal.Refusal.exhausted(name)
-      cells.Cell { signal, identity }
+      identity =
+        wanted else identities.free_identity(network, signal) else fail Refusal.exhausted(name)
+      Cell { signal, identity }
     }
-    :move(x, y) => with_signal(network.cell(name), signal => cells.Signal { ..signal, x, y })
-    :set_power(power) => with_signal(network.cell(name), signal => cells.Signal { ..signal, power })
-    :set_channel(channel) =>
-      with_signal(network.cell(name), signal => cells.Signal { ..signal, channel })
-    :set_identity(identity) => cells.Cell { ..network.cell(name), identity }
+    :move(x, y) => with_signal(network.cell(name), signal => Signal { ..signal, x, y })
+    :set_power(power) => with_signal(network.cell(name), signal => Signal { ..signal, power })
+    :set_channel(channel) => with_signal(network.cell(name), signal => Signal { ..signal, channel })
+    :set_identity(identity) => Cell { ..network.cell(name), identity }
   }
 }
 
 // If a new cell fits with some identity, it fits with exactly those that aren't taken.
-proof fn any_free_identity_fits(network: network.Network, name: cells.Name) {
+proof fn any_free_identity_fits(network: Network, name: Name) {
   require network.cells.row(name) is none
-  claim every cell: cells.Cell {
+  claim every cell: Cell {
     if promises.leaves_no_clash(network, name, cell) {
       not identities.is_taken(network, cell.signal, cell.identity)
     }
   }
 
-  claim every cell: cells.Cell, other: cells.Cell {
+  claim every cell: Cell, other: Cell {
     if promises.leaves_no_clash(network, name, cell)
         and other.signal == cell.signal
         and not identities.is_taken(network, other.signal, other.identity) {
@@ -65,8 +59,8 @@ proof fn any_free_identity_fits(network: network.Network, name: cells.Name) {
   coverage.overlap_is_mutual()
 }
 
-fn with_signal(cell: cells.Cell, adjust: fn(cells.Signal) -> cells.Signal) -> cells.Cell {
-  cells.Cell { ..cell, signal: adjust(cell.signal) }
+fn with_signal(cell: Cell, adjust: fn(Signal) -> Signal) -> Cell {
+  Cell { ..cell, signal: adjust(cell.signal) }
 }
 
 // Where a batch ends.
@@ -191,6 +185,7 @@ fn try_change(edit network: Network, name: Name, change: Change) {
   network.put_all([Update { name, before: network.cells.get(name), after }])
 }
 
+// Gives the cells that were added with no identity ones that are free, in the order of their ADDs.
 fn number_new_cells(edit network: Network, unnumbered: Map<Name, Int>) {
   claim every name: Name {
     (was, now) = ((old network).cells.row(name), network.cells.row(name))
@@ -210,45 +205,57 @@ fn number_new_cells(edit network: Network, unnumbered: Map<Name, Int>) {
   }
 
   in_order = network.list().sorted_by(((name, _)) => unnumbered.get(name) else -1)
-  numberings = identities.renumber(in_order, Set.of(unnumbered.keys())) catch obstacle {
+  new_cells = Set.of(unnumbered.keys())
+  numberings = identities.renumber(in_order, new_cells) catch obstacle {
     :exhausted(name) = obstacle else panic("`renumber` claims to fail in no other way")
     fail Refusal.exhausted(name)
   }
 
-  prove clashes.has_distinct_names(in_order)
-  prove every name: Name {
-    if network.cells.row(name) is some(cell) { in_order.has((name, cell)) }
-  }
-
-  prove every update in numberings {
-    unnumbered.has(update.name)
-      and update.before is some(cell)
-      and network.cells.row(update.name) == cell
-      and update.after?.signal == cell.signal
-  }
-
   network.put_all(numberings)
-  prove every update in numberings { network.cells.row(update.name) == update.after }
+  proof renumbered_cells_have_no_clash(old network, network, in_order, new_cells, numberings)
+}
+
+// `identities.renumber` makes its claims about a list of cells. This carries them over to the
+// network that the list came from, once the updates have been made.
+proof fn renumbered_cells_have_no_clash(
+  was: Network,
+  now: Network,
+  all: [NamedCell],
+  losers: Set<Name>,
+  updates: [Update],
+) {
+  require is_permutation(all, was.cells.entries())
+  require identities.renumber_cells_of(updates, all)
+  require identities.renumber_each_of(updates, all, losers)
+  require identities.are_free(updates, all, losers)
+  require every update in updates { losers.has(update.name) }
+  require now.follows(was, updates)
+  claim every hub: Name, a: Name, b: Name {
+    if now.has_clash(hub, a, b) { not losers.has(a) and not losers.has(b) }
+  }
+
+  // Each loser has one update, and is now as that leaves it.
+  prove every update in updates { now.cells.row(update.name) == update.after }
   prove every name: Name {
-    if unnumbered.has(name) and network.cells.row(name) is not none {
-      any update in numberings { update.name == name }
+    if losers.has(name) and now.cells.row(name) is not none {
+      any update in updates { update.name == name }
     }
   }
 
+  // No signal has changed, so any hub is one that was in the list.
   prove every hub: Name {
-    if network.cells.row(hub) is some(now) {
-      (old network).cells.row(hub) is some(was)
-        and in_order.has((hub, was))
-        and was.signal == now.signal
+    if now.cells.row(hub) is some(it) {
+      was.cells.row(hub) is some(listed) and all.has((hub, listed)) and listed.signal == it.signal
     }
   }
 
-  prove every update in numberings, hub: Name, b: Name {
-    if not unnumbered.has(b) { not network.has_clash(hub, update.name, b) }
+  // So a loser clashes neither with a cell that kept its identity, nor with an earlier loser.
+  prove every update in updates, hub: Name, b: Name {
+    if not losers.has(b) { not now.has_clash(hub, update.name, b) }
   }
 
-  prove every i in 0..numberings.size, j in 0..i, hub: Name {
-    not network.has_clash(hub, numberings[i].name, numberings[j].name)
+  prove every i in 0..updates.size, j in 0..i, hub: Name {
+    not now.has_clash(hub, updates[i].name, updates[j].name)
   }
 }
 

@@ -110,7 +110,7 @@ pub spec fn renumber_cells_of(updates: [Update], channel: [NamedCell]) -> Bool {
   }
 }
 
-spec fn renumber_each_of(updates: [Update], all: [NamedCell], losers: Set<Name>) -> Bool {
+pub spec fn renumber_each_of(updates: [Update], all: [NamedCell], losers: Set<Name>) -> Bool {
   every (name, _) in all {
     if losers.has(name) {
       any update in updates { update.name == name }
@@ -119,7 +119,7 @@ spec fn renumber_each_of(updates: [Update], all: [NamedCell], losers: Set<Name>)
 }
 
 // No new identity clashes with one that stays, or with another new one.
-spec fn are_free(updates: [Update], all: [NamedCell], losers: Set<Name>) -> Bool {
+pub spec fn are_free(updates: [Update], all: [NamedCell], losers: Set<Name>) -> Bool {
   every i, update in updates, (_, hub) in all {
     update.after is some(after)
       and (every (other, its) in all { losers.has(other) or not confuses(hub, after, its) })
