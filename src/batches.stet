@@ -29,13 +29,6 @@ pub spec fn is_called_for(batch: Batch?, line: [u8], command: Command) -> Bool {
   calls_for_change(batch, line) and command is :commit(edits) and edits == open.edits
 }
 
-spec fn asks_for(line: [u8], next: Edit) -> Bool {
-  requests.parse(line) returns :command(command) and match next.change {
-    some(change) => command == :change(next.name, change)
-    none => command == :remove(next.name)
-  }
-}
-
 // `batch` is none if the connection has no batch open.
 pub fn route(edit batch: Batch?, line: [u8]) -> Action {
   claim (succeeds and result is :run(_)) == calls_for_change(old batch, line)
@@ -62,7 +55,8 @@ pub fn route(edit batch: Batch?, line: [u8]) -> Action {
         now.edits.size == count
           and now.edits.last() is some(last)
           and now.edits == was.edits + [last]
-          and asks_for(line, last)
+          and requests.parse(line) returns :command(:make(asked))
+          and asked == last
       } else {
         now.edits == was.edits
       }
@@ -105,13 +99,7 @@ fn route_request(edit batch: Batch?, request: Request) -> Action {
 }
 
 fn Batch.queue(edit self, command: Command) {
-  next = match command {
-    :change(name, change) => Edit { name, change }
-    :remove(name) => Edit { name, change: none }
-    :rename(_, _) | :freeze(_, _) | :thaw(_) | :accept(_) | :reject(_) | :commit(_) =>
-      fail Refusal.batch
-  }
-
+  :make(next) = command else fail Refusal.batch
   if @edits.size >= max_edits { fail Refusal.large }
   @edits.push(next)
 }

@@ -68,7 +68,7 @@ pub fn run(edit state: State, engineer: Name, command: Command) -> Text {
 
   // An edit is made as it was asked and gets OK, or else is held, and gets the proposal as it's
   // saved.
-  claim if succeeds and command is :change(name, change) {
+  claim if succeeds and command is :make(Edit { name, change: some(change) }) {
     (promises.is_applied(old state, state, name, change) and result == "OK {state.revision}\n")
       or (promises.is_held(old state, state, engineer, name, change)
         and state.proposals.open.row(state.revision) is some(proposal)
@@ -77,7 +77,7 @@ pub fn run(edit state: State, engineer: Name, command: Command) -> Text {
 
   // An edit is made if nothing is in its way. For an ADD with no identity, any that fits will do.
   claim every cell: Cell {
-    if command is :change(name, change)
+    if command is :make(Edit { name, change: some(change) })
         and promises.is_asked_for(change, (old state).network.cells.row(name), cell)
         and promises.is_allowed((old state).network, name, cell) {
       succeeds
@@ -112,7 +112,8 @@ pub fn run(edit state: State, engineer: Name, command: Command) -> Text {
   // Only an edit or a batch is refused for the backlog, and only if holding it passed the limit.
   // The claims above rule that out for one with no clash.
   claim if fails :clash(_, some(:backlog)) {
-    command is :change(_, _) | :commit(_) and state.proposals.backlog() > 1_200_000
+    command is :make(Edit { change: some(_), .. }) | :commit(_)
+      and state.proposals.backlog() > 1_200_000
   }
 
   // A rename only needs its cell, a free name and no other engineer's freeze. It changes nothing
@@ -131,7 +132,7 @@ pub fn run(edit state: State, engineer: Name, command: Command) -> Text {
   }
 
   // Each of the rest succeeds just when it should, and does only its own job.
-  claim if command is :remove(name) {
+  claim if command is :make(Edit { name, change: none }) {
     succeeds == promises.can_remove_or_freeze(old state, name)
       and (fails or promises.only_removes(old state, state, name))
   }
@@ -153,14 +154,15 @@ pub fn run(edit state: State, engineer: Name, command: Command) -> Text {
       and identical(state.network, (old state).network)
   }
 
-  claim if succeeds and command is not :change(_, _) | :commit(_) {
+  claim if succeeds and command is not :make(Edit { change: some(_), .. }) | :commit(_) {
     result == "OK {state.revision}\n"
   }
 
   state.revision += 1
   match command {
-    :change(name, change) => return change_cell(edit state, engineer, name, change)
-    :remove(name) => state.network.remove(name)
+    :make(Edit { name, change: some(change) }) =>
+      return change_cell(edit state, engineer, name, change)
+    :make(Edit { name, change: none }) => state.network.remove(name)
     :rename(name, new_name) => state.network.rename(name, new_name, engineer)
     :freeze(name, test_name) => state.network.freeze(name, Freeze { engineer, test_name })
     :thaw(name) => state.network.thaw(name, engineer)

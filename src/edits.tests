@@ -3,11 +3,9 @@ import ./helpers { clump, pair, state_after }
 import ./replies
 
 fn parse_edit(line: Str) -> Edit {
-  match requests.parse(line) catch _ { panic("malformed: {line}") } {
-    :command(:change(name, change)) => Edit { name, change }
-    :command(:remove(name)) => Edit { name, change: none }
-    else => panic("not an edit: {line}")
-  }
+  request = requests.parse(line) catch _ { panic("malformed: {line}") }
+  :command(:make(it)) = request else panic("not an edit: {line}")
+  it
 }
 
 // Returns each named cell's x and identity, as in "a 100 7, b gone", or else the refusal.

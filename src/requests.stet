@@ -8,8 +8,7 @@ pub type Request = show(Name) | watch(Area) | unwatch | command(Command) | begin
 
 // The requests that change the stored data.
 pub type Command =
-  | change(name: Name, change: Change)
-  | remove(name: Name)
+  | make(Edit)
   | rename(name: Name, new_name: Name)
   | freeze(name: Name, test_name: Name)
   | thaw(name: Name)
@@ -17,7 +16,7 @@ pub type Command =
   | reject(ProposalId)
   | commit(List<Edit>)  // This isn't parsed from one line, but collected by a batch.
 
-// One of a batch's edits. With no change, it removes the cell.
+// An edit of one cell, by itself or in a batch. With no change, it removes the cell.
 pub data Edit { name: Name, change: Change? }
 
 // What an engineer asks to have done to one cell.
@@ -40,14 +39,14 @@ pub fn parse(line: [u8]) -> Request {
     ["WATCH", x1, y1, x2, y2] => :watch(parse_area(x1, y1, x2, y2))
     ["UNWATCH"] => :unwatch
     ["ADD", name, x, y, power, channel] =>
-      change_to(name, :add(parse_signal(x, y, power, channel), none))
+      edit_of(name, :add(parse_signal(x, y, power, channel), none))
     ["ADD", name, x, y, power, channel, identity] =>
-      change_to(name, :add(parse_signal(x, y, power, channel), parse_identity(identity)))
-    ["MOVE", name, x, y] => change_to(name, :move(parse_coordinate(x), parse_coordinate(y)))
-    ["POWER", name, power] => change_to(name, :set_power(parse_power(power)))
-    ["TUNE", name, channel] => change_to(name, :set_channel(parse_channel(channel)))
-    ["NUMBER", name, identity] => change_to(name, :set_identity(parse_identity(identity)))
-    ["REMOVE", name] => :command(:remove(parse_name(name)))
+      edit_of(name, :add(parse_signal(x, y, power, channel), parse_identity(identity)))
+    ["MOVE", name, x, y] => edit_of(name, :move(parse_coordinate(x), parse_coordinate(y)))
+    ["POWER", name, power] => edit_of(name, :set_power(parse_power(power)))
+    ["TUNE", name, channel] => edit_of(name, :set_channel(parse_channel(channel)))
+    ["NUMBER", name, identity] => edit_of(name, :set_identity(parse_identity(identity)))
+    ["REMOVE", name] => edit_of(name, none)
     ["RENAME", name, new_name] => :command(:rename(parse_name(name), parse_name(new_name)))
     ["FREEZE", name, test_name] => :command(:freeze(parse_name(name), parse_name(test_name)))
     ["THAW", name] => :command(:thaw(parse_name(name)))
@@ -69,7 +68,9 @@ pub fn only_reads(line: [u8]) -> Bool {
 // Whether the line is meant to open a batch, even if it has arguments.
 pub fn means_to_begin(line: [u8]) -> Bool { line.utf8()?.words().first() is some("BEGIN") }
 
-fn change_to(name: Str, change: Change) -> Request { :command(:change(parse_name(name), change)) }
+fn edit_of(name: Str, change: Change?) -> Request {
+  :command(:make(Edit { name: parse_name(name), change }))
+}
 
 fn parse_area(x1: Str, y1: Str, x2: Str, y2: Str) -> Area {
   (west, south) = (parse_coordinate(x1), parse_coordinate(y1))
