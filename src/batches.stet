@@ -2,7 +2,7 @@
 import ./areas { Area }
 import ./cells { Name }
 import ./refusal { Refusal }
-import ./requests { Command, Edit, Request }
+import ./requests { Command, Edit, Intent, Request }
 
 const max_edits = 1_000
 
@@ -37,7 +37,7 @@ pub fn route(edit batch: Batch?, line: [u8]) -> Action {
   // Just a BEGIN opens a batch, which starts empty, and spoiled if the BEGIN was refused. COMMIT
   // ends it whatever its reply.
   claim if old batch is none {
-    if requests.parse(line) returns :begin or (fails and requests.means_to_begin(line)) {
+    if requests.parse(line) returns :begin or (fails and requests.intent_of(line) is :begin) {
       batch is some(now) and now.edits.is_empty() and now.is_spoiled == fails
     } else {
       batch is none
@@ -50,7 +50,7 @@ pub fn route(edit batch: Batch?, line: [u8]) -> Action {
   // good by any refusal but that of a read.
   claim if old batch is some(was) and not (requests.parse(line) returns :commit | :cancel) {
     batch is some(now)
-      and now.is_spoiled == (was.is_spoiled or (fails and not requests.only_reads(line)))
+      and now.is_spoiled == (was.is_spoiled or (fails and requests.intent_of(line) is not :look))
       and if succeeds and result is :queued(count) {
         now.edits.size == count
           and now.edits.last() is some(last)
@@ -63,10 +63,18 @@ pub fn route(edit batch: Batch?, line: [u8]) -> Action {
   }
 
   route_request(edit batch, requests.parse(line)) catch refusal {
-    // Otherwise the edits after a malformed BEGIN would be saved one by one.
-    if batch is none and requests.means_to_begin(line) { batch = Batch {} }
-    if edit batch is some(open) and not requests.only_reads(line) { open.is_spoiled = true }
+    spoil(edit batch, requests.intent_of(line))
     fail refusal
+  }
+}
+
+// After a refusal, a script mustn't be able to save the rest of its work. That includes the edits
+// after a malformed BEGIN, which with no batch would be saved one by one.
+fn spoil(edit batch: Batch?, refused: Intent) {
+  match refused {
+    :look => {}
+    :begin => batch = Batch { ..(batch.take() else Batch {}), is_spoiled: true }
+    :other => if edit batch is some(open) { open.is_spoiled = true }
   }
 }
 

@@ -60,13 +60,16 @@ pub fn parse(line: [u8]) -> Request {
   }
 }
 
-// Whether the line is meant as a request that changes nothing, even if its arguments are wrong.
-pub fn only_reads(line: [u8]) -> Bool {
-  line.utf8()?.words().first() is some("SHOW" | "WATCH" | "UNWATCH")
-}
+// What a line is meant to do. Its first word tells that, even if its arguments are wrong.
+pub type Intent = look | begin | other
 
-// Whether the line is meant to open a batch, even if it has arguments.
-pub fn means_to_begin(line: [u8]) -> Bool { line.utf8()?.words().first() is some("BEGIN") }
+pub fn intent_of(line: [u8]) -> Intent {
+  match line.utf8()?.words().first() {
+    some("SHOW" | "WATCH" | "UNWATCH") => :look
+    some("BEGIN") => :begin
+    else => :other
+  }
+}
 
 fn edit_of(name: Str, change: Change?) -> Request {
   :command(:make(Edit { name: parse_name(name), change }))

@@ -73,7 +73,7 @@ fn Viewer.can_put_off_step(self, batch: Batch?) -> Bool {
 // Whether this request may go ahead of its connection's mirror.
 fn can_go_first(line: [u8], batch: Batch?, state: State) -> Bool {
   // A SHOW has to find the mirror up to date, and a WATCH or an UNWATCH would end it.
-  if requests.only_reads(line) { return false }
+  if requests.intent_of(line) is :look { return false }
 
   request = requests.parse(line) catch _ { return true }  // It will be refused at once.
   match request {
