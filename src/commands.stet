@@ -113,7 +113,7 @@ pub fn run(edit state: State, engineer: Name, command: Command) -> Text {
   // The claims above rule that out for one with no clash.
   claim if fails :clash(_, some(:backlog)) {
     command is :make(Edit { change: some(_), .. }) | :commit(_)
-      and state.proposals.backlog() > 1_200_000
+      and state.proposals.backlog() > promises.backlog_limit
   }
 
   // A rename only needs its cell, a free name and no other engineer's freeze. It changes nothing
@@ -218,7 +218,7 @@ fn commit(edit state: State, engineer: Name, batch: [Edit]) -> Text {
     fails
   }
 
-  claim if fails :clash(_, some(:backlog)) { state.proposals.backlog() > 1_200_000 }
+  claim if fails :clash(_, some(:backlog)) { state.proposals.backlog() > promises.backlog_limit }
 
   ending = edits.ending_of(state.network, batch)
   var changed = copy state.network

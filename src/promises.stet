@@ -9,6 +9,10 @@ import ./proposals { Proposal, ProposalId, only_renumber }
 import ./requests { Change, Command, Edit }
 import ./state { State }
 
+// README.md's limit on the open proposals' lines. The claims have their own copy of it, so that a
+// slip in `proposals.max_backlog` can't move both.
+pub const backlog_limit = 1_200_000
+
 // ## Edits
 
 // The cell has the setting that the edit gives it, and the rest are as they were.

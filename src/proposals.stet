@@ -2,6 +2,7 @@
 import server/store
 import ./cells { Name, Update }
 import ./clashes { Clash }
+import ./promises
 import ./refusal { Refusal }
 
 pub const max_open_per_engineer = 20
@@ -83,7 +84,7 @@ pub spec fn Proposals.backlog(self) -> Int {
 // If the author has too many open, this closes their oldest. Refusing the new one would hide its
 // clashes from them. If this fails, discard the proposals.
 pub fn Proposals.add(edit self, id: ProposalId, proposal: Proposal) {
-  claim if @backlog() <= 1_200_000 {
+  claim if @backlog() <= promises.backlog_limit {
     succeeds
   } else {
     fails :clash(found, some(:backlog)) and found == proposal.clashes

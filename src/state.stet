@@ -3,6 +3,7 @@ import server/saved_state
 import server/store
 import ./cells { Name }
 import ./network { Network }
+import ./promises
 import ./proposals { Proposals }
 
 pub type State {
@@ -58,8 +59,9 @@ pub State is saved_state.Stored {
       proved require if before.network.has_no_stray_freeze() { after.network.has_no_stray_freeze() }
       proved require if before.proposals.are_as_shown() { after.proposals.are_as_shown() }
 
-      // The limit is README.md's. A folder that's already over it can only come down.
-      proved require after.proposals.backlog() <= max(before.proposals.backlog(), 1_200_000)
+      // A folder that's already over the limit can only come down.
+      proved require after.proposals.backlog()
+        <= max(before.proposals.backlog(), promises.backlog_limit)
     }
   }
 }
