@@ -1,17 +1,98 @@
 // What each command promises an engineer, in the terms of README.md. These functions only appear in
-// claims, and share no code with the commands that they describe.
+// claims. They share no code with the commands that they describe, but for how a held reply is
+// written.
 import ./areas { Area }
 import ./cells { Cell, Identity, Name, Signal, Update }
 import ./clashes { Clash, confuses }
 import ./coverage { disks_overlap }
 import ./network { Freeze, Network }
 import ./proposals { Proposal, ProposalId, only_renumber }
+import ./refusal { Refusal }
+import ./replies
 import ./requests { Change, Command, Edit }
 import ./state { State }
 
 // README.md's limit on the open proposals' lines. The claims have their own copy of it, so that a
 // slip in `proposals.max_backlog` can't move both.
 pub const backlog_limit = 1_200_000
+
+// ## Every command
+
+// A command that succeeds had the right to, did just its own job, and gets the reply that says so.
+pub spec fn is_carried_out(
+  was: State,
+  now: State,
+  engineer: Name,
+  command: Command,
+  reply: Str,
+) -> Bool {
+  is_ok = reply == "OK {now.revision}\n"
+  match command {
+    // An edit is made as it was asked. It may be held instead, but only if something is in its way.
+    :make(Edit { name, change: some(change) }) => (is_ok and is_applied(was, now, name, change))
+      or (is_held_reply(now, reply)
+        and is_held(was, now, engineer, name, change)
+        and not is_unhindered(was.network, name, change))
+    :make(Edit { name, change: none }) =>
+      is_ok and can_remove_or_freeze(was, name) and only_removes(was, now, name)
+    :commit(edits) => (is_ok and is_committed(was, now, edits))
+      or (is_held_reply(now, reply) and is_batch_held(was, now, engineer, edits))
+    :rename(name, new_name) => is_ok
+      and rename_refusal(was, engineer, name, new_name) is none
+      and only_renames(was, now, name, new_name)
+    :freeze(name, test_name) => is_ok
+      and can_remove_or_freeze(was, name)
+      and only_sets_freeze(was, now, name, Freeze { engineer, test_name })
+    :thaw(name) =>
+      is_ok and can_thaw(was, engineer, name) and only_sets_freeze(was, now, name, none)
+    :accept(id) => is_ok and only_closes(was, now, id) and is_accepted(was, now.network, id)
+    :reject(id) => is_ok and only_closes(was, now, id) and identical(now.network, was.network)
+  }
+}
+
+// A command is only refused for a good reason. `draft` is the State as far as the command got.
+pub spec fn is_rightly_refused(
+  was: State,
+  draft: State,
+  engineer: Name,
+  command: Command,
+  refusal: Refusal,
+) -> Bool {
+  is_justified = match command {
+    :make(Edit { name, change: some(change) }) => not is_unhindered(was.network, name, change)
+    :make(Edit { name, change: none }) | :freeze(name, _) => not can_remove_or_freeze(was, name)
+    :commit(edits) => may_refuse_batch(was.network, edits, refusal)
+    :rename(name, new_name) => rename_refusal(was, engineer, name, new_name) == refusal
+    :thaw(name) => not can_thaw(was, engineer, name)
+    :accept(id) => may_refuse_accept(was, draft.network, id, refusal)
+    :reject(id) => was.proposals.open.row(id) is none and identical(draft.network, was.network)
+  }
+
+  // Only an edit or a batch is refused for the backlog, and only if holding it passed the limit.
+  is_backlog_full = command is :make(Edit { change: some(_), .. }) | :commit(_)
+    and draft.proposals.backlog() > backlog_limit
+  is_justified and (refusal is not :clash(_, some(:backlog)) or is_backlog_full)
+}
+
+// A frozen cell keeps its identity. Only the engineer who froze it can take its name away, by a
+// RENAME, or its freeze, by a THAW.
+pub spec fn keeps_freezes(was: Network, now: Network, engineer: Name, command: Command) -> Bool {
+  every name: Name {
+    if was.freezes.row(name) is some(freeze) {
+      new_name = name_after(command, name)
+      is_own = freeze.engineer == engineer
+      now.cells.row(new_name)?.identity == was.cells.row(name)?.identity
+        and (new_name == name or is_own)
+        and (now.freezes.row(new_name) == freeze or (is_own and command == :thaw(name)))
+    }
+  }
+}
+
+// The reply is the proposal that the new revision saved, and then HELD.
+spec fn is_held_reply(now: State, reply: Str) -> Bool {
+  now.proposals.open.row(now.revision) is some(proposal)
+    and reply == replies.proposal(now.revision, proposal) + replies.held(now.revision)
+}
 
 // ## Edits
 
@@ -37,7 +118,14 @@ pub spec fn is_allowed(network: Network, name: Name, cell: Cell) -> Bool {
     and leaves_no_clash(network, name, cell)
 }
 
-pub spec fn is_applied(was: State, now: State, name: Name, change: Change) -> Bool {
+// Nothing is in the edit's way. For an ADD with no identity, any that fits will do.
+spec fn is_unhindered(network: Network, name: Name, change: Change) -> Bool {
+  any cell: Cell {
+    is_asked_for(change, network.cells.row(name), cell) and is_allowed(network, name, cell)
+  }
+}
+
+spec fn is_applied(was: State, now: State, name: Name, change: Change) -> Bool {
   now.network.cells.row(name) is some(cell)
     and is_asked_for(change, was.network.cells.row(name), cell)
     and keeps_other_cells(was, now, name)
@@ -54,7 +142,7 @@ spec fn keeps_other_cells(was: State, now: State, name: Name) -> Bool {
 // The edit is saved as a proposal under the new revision, with clashes that it really would leave,
 // and the network is as it was. If another proposal was closed to make room, it's the same
 // engineer's.
-pub spec fn is_held(was: State, now: State, engineer: Name, name: Name, change: Change) -> Bool {
+spec fn is_held(was: State, now: State, engineer: Name, name: Name, change: Change) -> Bool {
   now.proposals.open.row(now.revision) is some(proposal)
     and proposal.author == engineer
     and not proposal.is_batch
@@ -86,10 +174,29 @@ spec fn is_fair_repair(network: Network, proposal: Proposal, name: Name, change:
   }
 }
 
+// ## Accepting a proposal
+
+// The proposal has done just what it says, to cells that were still as it found them. That's no
+// more than its lines showed, since `State.rules` proves that `are_as_shown` always holds.
+spec fn is_accepted(was: State, now: Network, id: ProposalId) -> Bool {
+  was.proposals.open.row(id) is some(proposal)
+    and now.follows(was.network, proposal.edits + proposal.renumberings)
+    and (not was.proposals.are_as_shown() or is_as_read(was.network, now, proposal))
+}
+
+// If its cells are as it found them, and no freeze or limit is in its way, an open proposal is only
+// refused for clashes that it leaves.
+spec fn may_refuse_accept(was: State, draft: Network, id: ProposalId, refusal: Refusal) -> Bool {
+  proposal = was.proposals.open.row(id) else return true
+  updates = proposal.edits + proposal.renumberings
+  if not was.network.is_ready_for(updates) or not was.network.has_room_for(updates) { return true }
+  refusal is :clash(found, none) and draft.follows(was.network, updates) and draft.has_all(found)
+}
+
 // The network is as a reader of the proposal would expect. It has the cell on the PROPOSAL line, or
 // follows the EDIT and DROP lines, and then each RENUMBER line's cell has that line's identity.
 // Nothing else about any cell has changed.
-pub spec fn is_as_read(was: Network, now: Network, proposal: Proposal) -> Bool {
+spec fn is_as_read(was: Network, now: Network, proposal: Proposal) -> Bool {
   are_renumbered = every update in proposal.renumberings {
     cell_after_all(was, proposal.edits, update.name) is some(cell)
       and update.after is some(after)
@@ -128,7 +235,7 @@ pub spec fn leaves_no_clash(network: Network, name: Name, cell: Cell) -> Bool {
 }
 
 // There's at least one of these clashes, and putting `cell` under `name` would leave them all.
-pub spec fn would_leave(network: Network, name: Name, cell: Cell, found: [Clash]) -> Bool {
+spec fn would_leave(network: Network, name: Name, cell: Cell, found: [Clash]) -> Bool {
   not found.is_empty() and every clash in found {
     cell_after(network, name, cell, clash.via else clash.first) is some(hub)
       and cell_after(network, name, cell, clash.first) is some(first)
@@ -207,7 +314,7 @@ pub spec fn can_make_all(network: Network, edits: [Edit]) -> Bool {
   }
 }
 
-pub spec fn fits_plan(cell: Cell?, plan: Plan?) -> Bool {
+spec fn fits_plan(cell: Cell?, plan: Plan?) -> Bool {
   cell?.signal == plan?.signal and (plan?.identity is none or plan?.identity == cell?.identity)
 }
 
@@ -229,22 +336,31 @@ pub spec fn is_planned(network: Network, edits: [Edit], clash: Clash) -> Bool {
 }
 
 // The batch's end state has a clash, and has each of these.
-pub spec fn ends_in_clashes(network: Network, edits: [Edit], found: [Clash]) -> Bool {
+spec fn ends_in_clashes(network: Network, edits: [Edit], found: [Clash]) -> Bool {
   (any clash: Clash { is_planned(network, edits, clash) })
     and every clash in found { is_planned(network, edits, clash) }
 }
 
-pub spec fn is_committed(was: State, now: State, edits: [Edit]) -> Bool {
-  is_as_planned(was.network, now.network, edits)
+// A batch is only refused for clashes that its end state has. If each edit can be made in its turn,
+// only room or identities can stop it otherwise.
+pub spec fn may_refuse_batch(network: Network, edits: [Edit], refusal: Refusal) -> Bool {
+  if refusal is :clash(found, _) { return ends_in_clashes(network, edits, found) }
+  refusal is :full | :exhausted(_) or not can_make_all(network, edits)
+}
+
+spec fn is_committed(was: State, now: State, edits: [Edit]) -> Bool {
+  can_make_all(was.network, edits)
+    and is_as_planned(was.network, now.network, edits)
     and identical(now.network.freezes, was.network.freezes)
     and identical(now.proposals, was.proposals)
 }
 
 // The same as `is_held`, for a batch.
-pub spec fn is_batch_held(was: State, now: State, engineer: Name, edits: [Edit]) -> Bool {
+spec fn is_batch_held(was: State, now: State, engineer: Name, edits: [Edit]) -> Bool {
   now.proposals.open.row(now.revision) is some(proposal)
     and proposal.author == engineer
     and proposal.is_batch
+    and can_make_all(was.network, edits)
     and lists_plans(was.network, edits, proposal.edits)
     and ends_in_clashes(was.network, edits, proposal.clashes)
     and is_fair_batch_repair(was.network, proposal, edits)
@@ -277,13 +393,21 @@ spec fn is_fair_batch_repair(network: Network, proposal: Proposal, edits: [Edit]
 // ## Renames
 
 // What the cell that had this name is called once the command has succeeded.
-pub spec fn name_after(command: Command, name: Name) -> Name {
+spec fn name_after(command: Command, name: Name) -> Name {
   if command is :rename(renamed, new_name) and renamed == name { new_name } else { name }
+}
+
+// A rename only needs its cell, a free name and no other engineer's freeze, in that order.
+spec fn rename_refusal(state: State, engineer: Name, name: Name, new_name: Name) -> Refusal? {
+  if state.network.cells.row(name) is none { return :missing(name) }
+  if state.network.cells.row(new_name) is not none { return :exists(new_name) }
+  freeze = try state.network.freezes.row(name)
+  if freeze.engineer == engineer { none } else { :frozen(name) }
 }
 
 // The cell and any freeze are under the new name, as they were under the old one, which has
 // neither. Nothing else has changed, even in a proposal that names the cell.
-pub spec fn only_renames(was: State, now: State, name: Name, new_name: Name) -> Bool {
+spec fn only_renames(was: State, now: State, name: Name, new_name: Name) -> Bool {
   others_are_kept = every other: Name {
     if other != name and other != new_name {
       now.network.cells.row(other) == was.network.cells.row(other)
@@ -301,32 +425,33 @@ pub spec fn only_renames(was: State, now: State, name: Name, new_name: Name) -> 
 
 // ## The other commands
 
-pub spec fn can_remove_or_freeze(state: State, name: Name) -> Bool {
+spec fn can_remove_or_freeze(state: State, name: Name) -> Bool {
   state.network.cells.row(name) is not none and state.network.freezes.row(name) is none
 }
 
-pub spec fn can_thaw(state: State, engineer: Name, name: Name) -> Bool {
+spec fn can_thaw(state: State, engineer: Name, name: Name) -> Bool {
   state.network.cells.row(name) is not none
     and state.network.freezes.row(name)?.engineer == engineer
 }
 
-pub spec fn only_removes(was: State, now: State, name: Name) -> Bool {
+spec fn only_removes(was: State, now: State, name: Name) -> Bool {
   now.network.cells.row(name) is none
     and keeps_other_cells(was, now, name)
     and identical(now.network.freezes, was.network.freezes)
     and identical(now.proposals, was.proposals)
 }
 
-pub spec fn only_sets_freeze(was: State, now: State, name: Name, freeze: Freeze?) -> Bool {
+spec fn only_sets_freeze(was: State, now: State, name: Name, freeze: Freeze?) -> Bool {
   now.network.freezes.row(name) == freeze
     and now.network.freezes.differs_only_at(was.network.freezes, name)
     and identical(now.network.cells, was.network.cells)
     and identical(now.proposals, was.proposals)
 }
 
-// Of the proposals and the freezes, all that changes is that this proposal is closed.
-pub spec fn only_closes(was: State, now: State, id: ProposalId) -> Bool {
-  now.proposals.open.row(id) is none
+// Of the proposals and the freezes, all that changes is that this open proposal is closed.
+spec fn only_closes(was: State, now: State, id: ProposalId) -> Bool {
+  was.proposals.open.row(id) is not none
+    and now.proposals.open.row(id) is none
     and now.proposals.open.differs_only_at(was.proposals.open, id)
     and identical(now.network.freezes, was.network.freezes)
 }
