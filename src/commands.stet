@@ -1,7 +1,8 @@
 // Carries out requests, and returns their replies. A command edits a draft of the State, which is
 // discarded if it's refused, so it doesn't have to undo its earlier edits.
-import ./batch_repair
-import ./cells { Cell, Name, Signal, Update }
+import ./batch_repair { Repair }
+import ./cells { Name, Update }
+import ./clashes { Clash }
 import ./coverage
 import ./edits
 import ./network { Freeze, Network }
@@ -42,34 +43,20 @@ pub fn run(edit state: State, engineer: Name, command: Command) -> Text {
   replies.ok(state.revision)
 }
 
-// Makes the change, or holds it as a proposal if it would clash.
 fn change_cell(edit state: State, engineer: Name, name: Name, change: Change) -> Text {
   after = edits.changed_cell(state.network, name, change)
-  request = Update { name, before: state.network.cells.get(name), after }
-  var changed = copy state.network
-  changed.apply([request]) catch :clash(found, _) {
-    proof promises.one_clash_is_enough(state.network, name, after, found)
-    is_pinned = change is :add(_, _) | :set_identity(_)
-    renumberings = repair.find(state.network, request, found, is_pinned) catch obstacle {
+  update = Update { name, before: state.network.cells.get(name), after }
+  make_or_hold(edit state, [update], (network, found) => {
+    proof promises.one_clash_is_enough(network, name, after, found)
+    is_given = change.gives_identity()
+    renumberings = repair.find(network, update, found, is_given) catch obstacle {
       fail Refusal.clash(found, obstacle)
     }
 
-    proposal = Proposal {
-      author: engineer,
-      is_batch: false,
-      edits: [request],
-      clashes: found,
-      renumberings,
-    }
-
-    return hold(edit state, proposal)
-  }
-
-  state.network = changed
-  replies.ok(state.revision)
+    Proposal { author: engineer, is_batch: false, edits: [update], clashes: found, renumberings }
+  })
 }
 
-// Makes all of the edits, or holds them as one proposal if their end state would clash.
 fn commit(edit state: State, engineer: Name, batch: [Edit]) -> Text {
   // This is part of `run`'s claims. Proving it here, by itself, is much quicker.
   claim if fails refusal {
@@ -77,30 +64,31 @@ fn commit(edit state: State, engineer: Name, batch: [Edit]) -> Text {
   }
 
   ending = edits.ending_of(state.network, batch)
-  var changed = copy state.network
-  changed.apply(ending.updates) catch :clash(first, _) {
-    prove every name: Name { changed.cells.row(name) == ending.network.cells.row(name) }
+  make_or_hold(edit state, ending.updates, (network, first) => {
+    // These are only the first clashes that were found, but they show that the batch ends in one.
     prove ending.network.has(first[0])
-    prove promises.is_planned(state.network, batch, first[0])
-    found = batch_repair.find(ending)
-    proposal = Proposal {
-      author: engineer,
-      is_batch: true,
-      edits: ending.updates,
-      clashes: found.clashes,
-      renumberings: found.renumberings,
-    }
+    prove promises.is_planned(network, batch, first[0])
+    Repair { clashes, renumberings } = batch_repair.find(ending)
+    Proposal { author: engineer, is_batch: true, edits: ending.updates, clashes, renumberings }
+  })
+}
 
-    return hold(edit state, proposal)
+// Makes the updates as one change. If they would clash, it leaves the network as it was, and holds
+// the proposal that `propose` makes from that network and the clashes.
+fn make_or_hold(
+  edit state: State,
+  updates: [Update],
+  propose: fn(Network, [Clash]) -> Proposal fails Refusal,
+) -> Text {
+  var changed = copy state.network
+  changed.apply(updates) catch :clash(found, _) {
+    proposal = propose(state.network, found)
+    state.proposals.add(state.revision, proposal)
+    return replies.proposal(state.revision, proposal) + replies.held(state.revision)
   }
 
   state.network = changed
   replies.ok(state.revision)
-}
-
-fn hold(edit state: State, proposal: Proposal) -> Text {
-  state.proposals.add(state.revision, proposal)
-  replies.proposal(state.revision, proposal) + replies.held(state.revision)
 }
 
 pub fn show(state: State, name: Name) -> Text {

@@ -172,7 +172,7 @@ fn Trial.make(edit self, at: Int, next: Edit) {
     }
     some(change) => {
       try_change(edit @network, name, change)
-      if change is :add(_, _) | :set_identity(_) {
+      if change.gives_identity() {
         @given.add(name)
         @unnumbered.swap_remove(name)
       }

@@ -8,16 +8,16 @@ import ./network { Network }
 import ./proposals { only_renumber }
 import ./refusal { Obstacle }
 
-// Returns the renumberings to make after `update`, which has the clashes in `found`. With
-// `is_pinned`, the updated cell's own identity isn't one of them.
-pub fn find(network: Network, update: Update, found: [Clash], is_pinned: Bool) -> List<Update>
+// Returns the renumberings to make after `update`, which has the clashes in `found`. If the
+// edit gave its cell's identity, `is_given` is true, and that cell isn't renumbered.
+pub fn find(network: Network, update: Update, found: [Clash], is_given: Bool) -> List<Update>
     fails Obstacle {
   claim if succeeds { only_renumber(result, [update]) }
   claim if succeeds {
     every it in result { network.freezes.row(it.name) is none }
   }
 
-  claim if succeeds and is_pinned and every clash in found { clash.first != clash.second } {
+  claim if succeeds and is_given and every clash in found { clash.first != clash.second } {
     every it in result { it.name != update.name }
   }
 
@@ -30,7 +30,7 @@ pub fn find(network: Network, update: Update, found: [Clash], is_pinned: Bool) -
   // It never takes more renumberings to change the edited cell than all of its rivals, and it
   // disturbs other engineers less.
   rivals = found.filter(clash => clash.first == name).map(clash => clash.second)
-  if not rivals.is_empty() and not is_pinned and not network.freezes.has(name) {
+  if not rivals.is_empty() and not is_given and not network.freezes.has(name) {
     // If a freeze stops this, two frozen neighbors share an identity. Trying the rivals can't help
     // then, and might blame one whose freeze isn't in the way.
     return renumber_from(network, channel, neighbors, [name]) catch :exhausted(_) {

@@ -3,13 +3,13 @@ import ./cells { Signal }
 import ./helpers { clump, pair, state_after }
 
 // Returns the repair for moving a cell, as in "a 7>0 b 7>1", once the network has accepted it.
-fn repair_of_move(setup: [Text], name: Name, x: Int, y: Int, is_pinned: Bool = false) -> Text {
+fn repair_of_move(setup: [Text], name: Name, x: Int, y: Int, is_given: Bool = false) -> Text {
   var network = state_after(setup).network
   before = network.cell(name)
   after = Cell { ..before, signal: Signal { ..before.signal, x, y } }
   update = Update { name, before, after }
   found = clashes.around(network.list(), name, after)
-  renumberings = find(network, update, found, is_pinned) catch obstacle {
+  renumberings = find(network, update, found, is_given) catch obstacle {
     return match obstacle {
       :frozen(cell) => "frozen {cell}"
       :exhausted(cell) => "exhausted {cell}"
@@ -23,9 +23,9 @@ fn repair_of_move(setup: [Text], name: Name, x: Int, y: Int, is_pinned: Bool = f
     .join(" ")
 }
 
-test "the cell that was moved gives way, unless it's frozen or pinned" {
+test "the cell that was moved gives way, unless it's frozen or its identity was given" {
   expect repair_of_move(pair, "b", 100, 0) == "b 7>0"
-  expect repair_of_move(pair, "b", 100, 0, is_pinned: true) == "a 7>0"
+  expect repair_of_move(pair, "b", 100, 0, is_given: true) == "a 7>0"
   expect repair_of_move(pair + ["FREEZE b t"], "b", 100, 0) == "a 7>0"
 }
 

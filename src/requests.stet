@@ -27,6 +27,9 @@ pub type Change =
   | set_channel(Channel)
   | set_identity(Identity)
 
+// A repair has to leave a given identity alone.
+pub fn Change.gives_identity(self) -> Bool { self is :add(_, _) | :set_identity(_) }
+
 const verbs: List<Text> = [
   "SHOW", "WATCH", "UNWATCH", "ADD", "MOVE", "POWER", "TUNE", "NUMBER", "REMOVE", "RENAME",
   "FREEZE", "THAW", "ACCEPT", "REJECT", "BEGIN", "COMMIT", "CANCEL",
