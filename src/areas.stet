@@ -29,34 +29,41 @@ pub spec fn Area.is_reached_by(self, all: [NamedCell], signal: Signal) -> Bool {
   any (_, own) in all { @contains(own.signal) and disks_overlap(signal, own.signal) }
 }
 
-// The group has just the signals of the cells in the area.
-pub spec fn Area.has_inside(self, all: [NamedCell], inside: Group) -> Bool {
-  (every (_, own) in all { not @contains(own.signal) or inside.members.has(own.signal) })
-    and every signal in inside.members {
-      @contains(signal) and any (_, own) in all { own.signal == signal }
-    }
+// An area and a network's cells, with those in the area grouped so that they're quick to search.
+pub type Survey { pub readonly area: Area, pub readonly all: List<NamedCell>, inside: Group }
+  claim every (_, own) in @all {
+    not @area.contains(own.signal) or @inside.members.has(own.signal)
+  }
+  claim every signal in @inside.members {
+    @area.contains(signal) and any (_, own) in @all { own.signal == signal }
+  }
+
+pub fn Survey.new(area: Area, take all: List<NamedCell>) -> Survey {
+  claim result.area == area and result.all == all
+
+  inside = Group(all.map(((_, cell)) => cell.signal).filter(signal => area.contains(signal)))
+  Survey { area, all, inside }
 }
 
-pub fn Area.inside(self, all: [NamedCell]) -> Group {
-  claim @has_inside(all, result)
+pub fn Survey.is_reached_by(self, signal: Signal) -> Bool {
+  claim result == @area.is_reached_by(@all, signal)
 
-  Group(all.map(((_, cell)) => cell.signal).filter(signal => @contains(signal)))
+  @inside.overlaps(signal)
 }
 
 // Returns the cells in the area, and the outside cells within two hops of one. Those are all the
 // cells whose identities limit which ones the area's cells can have.
-pub fn Area.affecting(self, all: [NamedCell], inside: Group) -> List<NamedCell> {
-  proved require @has_inside(all, inside)
-  claim every named in all {
-    if @is_affected_by(all, named.1) { result.has(named) }
+pub fn Survey.affecting(self) -> List<NamedCell> {
+  claim every named in @all {
+    if @area.is_affected_by(@all, named.1) { result.has(named) }
   }
 
-  claim every named in result { all.has(named) and @is_affected_by(all, named.1) }
+  claim every named in result { @all.has(named) and @area.is_affected_by(@all, named.1) }
 
   proof coverage.overlap_is_mutual()
-  signals = all.map(((_, cell)) => cell.signal)
-  first_hop = Group(signals.filter(signal => not @contains(signal) and inside.overlaps(signal)))
+  signals = @all.map(((_, cell)) => cell.signal)
+  first_hop = Group(signals.filter(it => not @area.contains(it) and @inside.overlaps(it)))
 
   // A cell overlaps itself, so the second test takes in the first hop too.
-  all.filter(((_, cell)) => @contains(cell.signal) or first_hop.overlaps(cell.signal))
+  @all.filter(((_, cell)) => @area.contains(cell.signal) or first_hop.overlaps(cell.signal))
 }

@@ -1,8 +1,7 @@
 import ./helpers { state_after }
 
 fn names_affecting(area: Area, setup: [Text]) -> List<Text> {
-  all = state_after(setup).network.list()
-  area.affecting(all, area.inside(all)).map(((name, _)) => name)
+  Survey(area, state_after(setup).network.list()).affecting().map(((name, _)) => name)
 }
 
 const square = Area { west: -10, south: -10, east: 10, north: 10 }

@@ -1,14 +1,13 @@
 // What one client has been sent about its area. A step is the difference between that and one saved
 // State, so it can't hold part of a change. A client that falls behind skips ahead, and needs no
 // queue.
-import ./areas { Area }
+import ./areas { Area, Survey }
 import ./cells { Cell, Name, NamedCell }
 import ./clashes { Clash }
 import ./coverage
-import ./groups { Group }
 import ./network { Freeze, Network }
 import ./promises
-import ./proposals { Proposal, ProposalId }
+import ./proposals { Proposal, ProposalId, Proposals }
 import ./state { State }
 
 pub data Mirrored { cell: Cell, freeze: Freeze? }
@@ -68,12 +67,13 @@ pub fn Mirror.catch_up(edit self, state: State) -> Step? {
   is_first = @revision is none
   @revision = state.revision
 
-  all = state.network.list()
-  inside = @area.inside(all)
-  cells = cells_for(@area, state.network, all, inside)
+  survey = Survey(@area, state.network.list())
+  cells = cells_for(survey, state.network)
   var events = differences(@cells, cells)
   @cells = cells
-  events.append(@update_proposals(state, inside))
+  proposals = proposals_for(survey, @cells, state.proposals)
+  events.append(proposal_differences(@proposals, proposals))
+  @proposals = proposals
   if not is_first and events.is_empty() { return none }
   Step { events, state: copy state }
 }
@@ -113,7 +113,8 @@ spec fn lead_to(events: [Event], was: Map<Name, Mirrored>, now: Map<Name, Mirror
 spec fn Mirror.shows_proposals(self, state: State) -> Bool {
   every id: ProposalId {
     @proposals.has(id)
-      == (state.proposals.open.row(id) is some(it) and concerns(it, @area, @cells, state.network))
+      == (state.proposals.open.row(id) is some(it)
+        and concerns(it, @area, @cells, state.network.cells.entries()))
   }
 }
 
@@ -121,13 +122,12 @@ spec fn concerns(
   proposal: Proposal,
   area: Area,
   cells: Map<Name, Mirrored>,
-  network: Network,
+  all: [NamedCell],
 ) -> Bool {
   has_edited_cell = any update in proposal.edits {
     cells.has(update.name)
       or (update.after is some(cell)
-        and (area.contains(cell.signal)
-          or area.is_reached_by(network.cells.entries(), cell.signal)))
+        and (area.contains(cell.signal) or area.is_reached_by(all, cell.signal)))
   }
 
   has_edited_cell
@@ -162,18 +162,18 @@ spec fn lead_to_proposals(events: [Event], was: Set<ProposalId>, now: Set<Propos
   are_true and has_each_new and has_each_removal
 }
 
-fn cells_for(area: Area, network: Network, all: [NamedCell], inside: Group) -> Map<Name, Mirrored> {
-  proved require all == network.cells.entries() and area.has_inside(all, inside)
-  claim shows(area, result, network)
+fn cells_for(survey: Survey, network: Network) -> Map<Name, Mirrored> {
+  proved require survey.all == network.cells.entries()
+  claim shows(survey.area, result, network)
 
   var cells = Map<Name, Mirrored>()
-  affecting = area.affecting(all, inside)
+  affecting = survey.affecting()
   for at, (name, cell) in affecting {
     invariant every (done, _) in affecting[..at] { cells.has(done) }
     invariant every done, it in cells {
       network.cells.row(done) == it.cell
         and it.freeze == network.freezes.row(done)
-        and area.is_affected_by(network.cells.entries(), it.cell)
+        and survey.area.is_affected_by(network.cells.entries(), it.cell)
     }
 
     cells[name] = Mirrored { cell, freeze: network.freezes.get(name) }
@@ -198,49 +198,57 @@ fn differences(was: Map<Name, Mirrored>, now: Map<Name, Mirrored>) -> List<Event
   events
 }
 
-fn Mirror.update_proposals(edit self, state: State, inside: Group) -> List<Event> {
-  proved require @area.has_inside(state.network.cells.entries(), inside)
-  claim @shows_proposals(state) and lead_to_proposals(result, old @proposals, @proposals)
-  claim every event in result { event is :proposal(_) | :proposal_gone(_) }
-  claim identical(self, Mirror { ..old self, proposals: @proposals })
+fn proposals_for(
+  survey: Survey,
+  cells: Map<Name, Mirrored>,
+  proposals: Proposals,
+) -> Set<ProposalId> {
+  claim every id: ProposalId {
+    result.has(id)
+      == (proposals.open.row(id) is some(it) and concerns(it, survey.area, cells, survey.all))
+  }
 
-  var proposals = Set<ProposalId>(), events = List<Event>()
-  for row in state.proposals.open.all() {
+  var ids = Set<ProposalId>()
+  for row in proposals.open.all() {
     invariant every done: ProposalId {
-      proposals.has(done)
+      ids.has(done)
         == (not _rest.rows_left().has(done)
-          and state.proposals.open.row(done) is some(it)
-          and concerns(it, @area, @cells, state.network))
+          and proposals.open.row(done) is some(it)
+          and concerns(it, survey.area, cells, survey.all))
     }
 
-    id = row.key()
-    if not row.read(proposal => @is_concerned_by(proposal, inside)) { continue }
-    if not @proposals.has(id) { events.push(:proposal(id)) }
-    proposals.add(id)
+    if row.read(proposal => is_of_concern(proposal, survey, cells)) { ids.add(row.key()) }
   }
 
-  for id in @proposals {
-    if not proposals.has(id) { events.push(:proposal_gone(id)) }
-  }
-
-  @proposals = proposals
-  events
+  ids
 }
 
 // A repair only renumbers cells that are in its clashes, so those are covered too.
-fn Mirror.is_concerned_by(self, proposal: Proposal, inside: Group) -> Bool {
-  claim every network: Network {
-    if @area.has_inside(network.cells.entries(), inside) {
-      result == concerns(proposal, @area, @cells, network)
-    }
-  }
+fn is_of_concern(proposal: Proposal, survey: Survey, cells: Map<Name, Mirrored>) -> Bool {
+  claim result == concerns(proposal, survey.area, cells, survey.all)
 
   has_edited_cell = proposal.edits.any(update => {
-    @cells.has(update.name)
+    cells.has(update.name)
       or (update.after is some(cell)
-        and (@area.contains(cell.signal) or inside.overlaps(cell.signal)))
+        and (survey.area.contains(cell.signal) or survey.is_reached_by(cell.signal)))
   })
 
   has_edited_cell
-    or proposal.clashes.any(clash => @cells.has(clash.first) or @cells.has(clash.second))
+    or proposal.clashes.any(clash => cells.has(clash.first) or cells.has(clash.second))
+}
+
+fn proposal_differences(was: Set<ProposalId>, now: Set<ProposalId>) -> List<Event> {
+  claim lead_to_proposals(result, was, now)
+  claim every event in result { event is :proposal(_) | :proposal_gone(_) }
+
+  var events = List<Event>()
+  for id in now {
+    if not was.has(id) { events.push(:proposal(id)) }
+  }
+
+  for id in was {
+    if not now.has(id) { events.push(:proposal_gone(id)) }
+  }
+
+  events
 }
