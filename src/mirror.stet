@@ -12,14 +12,22 @@ import ./state { State }
 
 pub data Mirrored { cell: Cell, freeze: Freeze? }
 
-pub type Event = cell(Name) | cell_gone(Name) | proposal(ProposalId) | proposal_gone(ProposalId)
+// `cell` is the one that has this name in the network.
+fn Mirrored.new(network: Network, name: Name, cell: Cell) -> Mirrored {
+  Mirrored { cell, freeze: network.freezes.get(name) }
+}
 
-// The events that bring a mirror up to a State. They can cover every cell, and a proposal can run
-// to 20,000 lines. So an event only names a row of `state`, which shares its rows with the store.
-pub data Step { events: List<Event>, state: State }
+// The rows of one table that a client has to be sent, and those that it has to drop, by their keys.
+pub data Changes<K> { sent: List<K> = [], gone: List<K> = [] }
+
+fn Changes.is_empty(self) -> Bool { @sent.is_empty() and @gone.is_empty() }
+
+// The changes that bring a mirror up to a State. They can cover every cell, and a proposal can run
+// to 20,000 lines. So they only name the rows of `state`, which shares those with the store.
+pub data Step { cells: Changes<Name>, proposals: Changes<ProposalId>, state: State }
 
 pub fn Step.mirrored(self, name: Name) -> Mirrored? {
-  Mirrored { cell: try @state.network.cells.get(name), freeze: @state.network.freezes.get(name) }
+  Mirrored(@state.network, name, try @state.network.cells.get(name))
 }
 
 pub type Mirror {
@@ -51,8 +59,8 @@ pub fn Mirror.catch_up(edit self, state: State) -> Step? {
 
   claim if result is some(step) {
     identical(step.state, state)
-      and lead_to(step.events, old @cells, @cells)
-      and lead_to_proposals(step.events, old @proposals, @proposals)
+      and lead_to_cells(step.cells, old @cells, @cells)
+      and lead_to_proposals(step.proposals, old @proposals, @proposals)
   } else {
     old @revision is not none and @cells == old @cells and @proposals == old @proposals
   }
@@ -69,14 +77,18 @@ pub fn Mirror.catch_up(edit self, state: State) -> Step? {
 
   survey = Survey(@area, state.network.list())
   cells = cells_for(survey, state.network)
-  var events = differences(@cells, cells)
+  changed_cells = cell_changes(@cells, cells)
   @cells = cells
+
   proposals = proposals_for(survey, @cells, state.proposals)
-  events.append(proposal_differences(@proposals, proposals))
+  changed_proposals = proposal_changes(@proposals, proposals)
   @proposals = proposals
-  if not is_first and events.is_empty() { return none }
-  Step { events, state: copy state }
+
+  if not is_first and changed_cells.is_empty() and changed_proposals.is_empty() { return none }
+  Step { cells: changed_cells, proposals: changed_proposals, state: copy state }
 }
+
+// ## Which cells it has
 
 // The cells are just those that affect the area, each as it is in the network.
 spec fn shows(area: Area, cells: Map<Name, Mirrored>, network: Network) -> Bool {
@@ -90,24 +102,27 @@ spec fn shows(area: Area, cells: Map<Name, Mirrored>, network: Network) -> Bool 
   }
 }
 
-// A client that has `was`, and applies the events in any order, then has `now`. A cell's event
-// stands for what `Step.mirrored` gives.
-spec fn lead_to(events: [Event], was: Map<Name, Mirrored>, now: Map<Name, Mirrored>) -> Bool {
-  are_true = every event in events {
-    match event {
-      :cell(name) => now.has(name)
-      :cell_gone(name) => not now.has(name)
-      :proposal(_) | :proposal_gone(_) => true
+fn cells_for(survey: Survey, network: Network) -> Map<Name, Mirrored> {
+  proved require survey.all == network.cells.entries()
+  claim shows(survey.area, result, network)
+
+  var cells = Map<Name, Mirrored>()
+  affecting = survey.affecting()
+  for at, (name, cell) in affecting {
+    invariant every (done, _) in affecting[..at] { cells.has(done) }
+    invariant every done, it in cells {
+      network.cells.row(done) == it.cell
+        and it.freeze == network.freezes.row(done)
+        and survey.area.is_affected_by(network.cells.entries(), it.cell)
     }
+
+    cells[name] = Mirrored(network, name, cell)
   }
 
-  has_each_change = every name, mirrored in now {
-    was.get(name) == mirrored or events.has(:cell(name))
-  }
-
-  has_each_removal = every name, _ in was { now.has(name) or events.has(:cell_gone(name)) }
-  are_true and has_each_change and has_each_removal
+  cells
 }
+
+// ## Which proposals it has
 
 // The proposals are just the open ones that concern the area.
 spec fn Mirror.shows_proposals(self, state: State) -> Bool {
@@ -144,58 +159,6 @@ pub proof fn no_clash_is_missed(mirror: Mirror, state: State, id: ProposalId, cl
   }
 
   coverage.overlap_is_mutual()
-}
-
-// The same as `lead_to`, for proposals. One that a client has can't change (`State.rules`).
-spec fn lead_to_proposals(events: [Event], was: Set<ProposalId>, now: Set<ProposalId>) -> Bool {
-  are_true = every event in events {
-    match event {
-      :proposal(id) => now.has(id)
-      :proposal_gone(id) => not now.has(id)
-      :cell(_) | :cell_gone(_) => true
-    }
-  }
-
-  has_each_new = every id in now { was.has(id) or events.has(:proposal(id)) }
-
-  has_each_removal = every id in was { now.has(id) or events.has(:proposal_gone(id)) }
-  are_true and has_each_new and has_each_removal
-}
-
-fn cells_for(survey: Survey, network: Network) -> Map<Name, Mirrored> {
-  proved require survey.all == network.cells.entries()
-  claim shows(survey.area, result, network)
-
-  var cells = Map<Name, Mirrored>()
-  affecting = survey.affecting()
-  for at, (name, cell) in affecting {
-    invariant every (done, _) in affecting[..at] { cells.has(done) }
-    invariant every done, it in cells {
-      network.cells.row(done) == it.cell
-        and it.freeze == network.freezes.row(done)
-        and survey.area.is_affected_by(network.cells.entries(), it.cell)
-    }
-
-    cells[name] = Mirrored { cell, freeze: network.freezes.get(name) }
-  }
-
-  cells
-}
-
-fn differences(was: Map<Name, Mirrored>, now: Map<Name, Mirrored>) -> List<Event> {
-  claim lead_to(result, was, now)
-  claim every event in result { event is :cell(_) | :cell_gone(_) }
-
-  var events = List<Event>()
-  for name, mirrored in now {
-    if was.get(name) != mirrored { events.push(:cell(name)) }
-  }
-
-  for name, _ in was {
-    if not now.has(name) { events.push(:cell_gone(name)) }
-  }
-
-  events
 }
 
 fn proposals_for(
@@ -237,18 +200,50 @@ fn is_of_concern(proposal: Proposal, survey: Survey, cells: Map<Name, Mirrored>)
     or proposal.clashes.any(clash => cells.has(clash.first) or cells.has(clash.second))
 }
 
-fn proposal_differences(was: Set<ProposalId>, now: Set<ProposalId>) -> List<Event> {
+// ## What a step holds
+
+// A client that has `was`, and applies the changes in any order, then has `now`. A cell is sent as
+// `Step.mirrored` gives it.
+spec fn lead_to_cells(
+  changes: Changes<Name>,
+  was: Map<Name, Mirrored>,
+  now: Map<Name, Mirrored>,
+) -> Bool {
+  (every name in changes.sent { now.has(name) })
+    and (every name in changes.gone { not now.has(name) })
+    and (every name, mirrored in now { was.get(name) == mirrored or changes.sent.has(name) })
+    and (every name, _ in was { now.has(name) or changes.gone.has(name) })
+}
+
+// The same, for proposals. One that a client has can't change (`State.rules`).
+spec fn lead_to_proposals(
+  changes: Changes<ProposalId>,
+  was: Set<ProposalId>,
+  now: Set<ProposalId>,
+) -> Bool {
+  (every id in changes.sent { now.has(id) })
+    and (every id in changes.gone { not now.has(id) })
+    and (every id in now { was.has(id) or changes.sent.has(id) })
+    and (every id in was { now.has(id) or changes.gone.has(id) })
+}
+
+fn cell_changes(was: Map<Name, Mirrored>, now: Map<Name, Mirrored>) -> Changes<Name> {
+  claim lead_to_cells(result, was, now)
+
+  var changes = Changes<Name> {}
+  for name, mirrored in now {
+    if was.get(name) != mirrored { changes.sent.push(name) }
+  }
+
+  for name, _ in was {
+    if not now.has(name) { changes.gone.push(name) }
+  }
+
+  changes
+}
+
+fn proposal_changes(was: Set<ProposalId>, now: Set<ProposalId>) -> Changes<ProposalId> {
   claim lead_to_proposals(result, was, now)
-  claim every event in result { event is :proposal(_) | :proposal_gone(_) }
 
-  var events = List<Event>()
-  for id in now {
-    if not was.has(id) { events.push(:proposal(id)) }
-  }
-
-  for id in was {
-    if not now.has(id) { events.push(:proposal_gone(id)) }
-  }
-
-  events
+  Changes { sent: now.difference(was).keys(), gone: was.difference(now).keys() }
 }

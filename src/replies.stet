@@ -1,7 +1,7 @@
 // Writes what the server sends. Each function gives whole lines, with their endings.
 import ./cells { Cell, Identity, Update }
 import ./clashes { Clash }
-import ./mirror { Event, Step }
+import ./mirror { Step }
 import ./network { Freeze }
 import ./proposals { Proposal, ProposalId }
 import ./refusal { Obstacle, Refusal }
@@ -92,31 +92,32 @@ fn edit_line(update: Update) -> Text {
 // it. So it's written a piece at a time, and only one piece is held.
 pub fn write_step<E>(step: Step, send: fn(Str) fails E) {
   var piece = "STEP {step.state.revision}\n"
-  for event in step.events {
-    write_event(step, event, line => {
-      if piece.size >= piece_size {
-        send(piece)
-        piece.clear()
-      }
+  write_changes(step, line => {
+    if piece.size >= piece_size {
+      send(piece)
+      piece.clear()
+    }
 
-      piece.add(line)
-    })
-  }
+    piece.add(line)
+  })
 
   send(piece + "END\n")
 }
 
-fn write_event<E>(step: Step, event: Event, write: fn(Str) fails E) {
-  match event {
-    :cell(name) => {
-      mirrored = step.mirrored(name) else panic("a step only shows cells that exist")
-      write(cell(name, mirrored.cell, mirrored.freeze))
-    }
-    :cell_gone(name) => write("GONE CELL {name}\n")
-    :proposal(id) => step.state.proposals.open.read(id, it => write_proposal(id, it, write))
-      else panic("a step only shows open proposals")
-    :proposal_gone(id) => write("GONE PROPOSAL {id}\n")
+fn write_changes<E>(step: Step, write: fn(Str) fails E) {
+  for name in step.cells.sent {
+    mirrored = step.mirrored(name) else panic("a step only shows cells that exist")
+    write(cell(name, mirrored.cell, mirrored.freeze))
   }
+
+  for name in step.cells.gone { write("GONE CELL {name}\n") }
+
+  for id in step.proposals.sent {
+    step.state.proposals.open.read(id, it => write_proposal(id, it, write))
+      else panic("a step only shows open proposals")
+  }
+
+  for id in step.proposals.gone { write("GONE PROPOSAL {id}\n") }
 }
 
 fn clash_lines(found: [Clash]) -> Text { found.map(clash => clash_line(clash)).join("") }
