@@ -1,17 +1,15 @@
 # Shared cell identity plan
-A TCP server where radio engineers edit one test network's cells, and see identity clashes as they arise.
+This is a TCP server where radio engineers edit one test network's cells together, and see identity clashes as they arise.
 
-Each cell has a position, a power, a channel and an identity from 0 to 503. Cells that overlap on one channel are *neighbors*. It's a *clash* if two neighbors, or two neighbors of one cell, have the same identity. An edit that would clash is held as a *proposal*, with renumberings that repair it, until someone accepts or rejects it. Several edits can be made as one *batch*, which is judged only by where it ends. Each engineer can *mirror* an area, and is sent every change that affects it.
+Each cell has a position, a power, a channel and an identity from 0 to 503. Cells that overlap on one channel are *neighbors*. It's a *clash* if two neighbors, or two neighbors of one cell, have the same identity. The server never saves an edit that would clash. It holds it as a *proposal*, with renumberings that repair it, until someone accepts or rejects it. An engineer can *freeze* a cell for a test, so that it isn't renumbered, and can *mirror* an area, to be sent every change that affects it.
 
-## Running it
+## Trying it
+Build the server and start it, with a token for an engineer named ann.
+
     stet build
     TOKENS=ann:replace-with-a-random-token tmp/main --listen 127.0.0.1:7000 --data data
 
-TOKENS has a `name:token` pair for each engineer, with commas between them. A token has to be one word that fits on a `HELLO` line, or it can't be used to sign in. The network is saved in the `--data` folder. A folder from before there were batches still opens, but take a backup if you may want to go back to that build. Connections aren't encrypted, so keep the port on a trusted network or behind a tunnel.
-
-The server needs 512 MB, which is set by `STET_MEMORY=512M`, or else is the container's or the machine's limit. That's enough, before or after a restart, for a full network, all the proposals that it will hold, and 25 mirrors of everything. Add 7 MB for each further mirror of that size, or connections may be reset until some have left. A folder from before proposals were limited keeps them all, and needs about 400 MB more for each million lines over the limit.
-
-Connect with any line client, such as `nc 127.0.0.1 7000`. Here a hub is moved between two cells that both have identity 7. The lines after `>` are the client's.
+In another terminal, connect with any line client, such as `nc 127.0.0.1 7000`. Type the lines that follow a `>`, without the `>`. They add three cells, each with its x, y, power, channel and perhaps an identity, and then move the hub between the two that have identity 7.
 
     > HELLO replace-with-a-random-token
     OK ann
@@ -44,6 +42,20 @@ Connect with any line client, such as `nc 127.0.0.1 7000`. Here a hub is moved b
     GONE PROPOSAL 5
     END
 
+The move would clash, so the server held it as proposal 5. West is frozen, so the repair renumbers east. Once it was accepted, the move and the repair reached the mirror as one step.
+
+## Running it for a team
+TOKENS has a `name:token` pair for each engineer, with commas between them. A token has to be one word that fits on a `HELLO` line. Connections aren't encrypted, so keep the port on a trusted network or behind a tunnel.
+
+The network is saved in the `--data` folder. **Copy that folder only after a clean stop.** After a crash, a data file that's cut short still opens, with fewer cells. Folders from older builds open too, but keep a copy if you may want to go back to one.
+
+Give the server 512 MB. It takes its limit from `STET_MEMORY=512M`, or else from the container or the machine. That's enough, before or after a restart, for a full network, all the proposals that it will hold, and 25 mirrors of everything. Three things need more:
+- Each further mirror of that size needs 7 MB, or connections may be reset until some have left.
+- A viewer who reads slowly keeps its step's proposals in memory, even once they've closed. With 512 MB, if a full backlog is rejected and proposed again while a viewer reads it at 100 KB a second, changes get `ERR down` until that viewer has left.
+- A folder from before proposals were limited keeps them all, and needs about 400 MB more for each million lines over the limit.
+
+On a full network, an edit takes a few milliseconds, and even 100 mirrors follow it within about half a second. A script that waits for each reply pays a further 3 to 13 ms a change if it has a mirror of its own. The largest batches take about a second, and other requests wait meanwhile. Many large proposals slow the mirrors too, to about 1.5 s.
+
 ## The distance model
 A cell covers a disk. At 0 to 9 dBm, it reaches 100, 107, 115, 123, 132, 141, 152, 162, 174 or 187 m, and each further 10 dB doubles that. Two cells overlap if they're closer than the sum of their reaches.
 
@@ -57,7 +69,7 @@ A request is one line of words, of at most 1,024 bytes. Positions are whole mete
 | `MOVE cell x y`, `POWER cell power`, `TUNE cell channel`, `NUMBER cell identity` | Changes one setting |
 | `REMOVE cell` | Removes a cell |
 | `RENAME cell name` | Gives a cell a name that isn't in use. It keeps its settings and any freeze, and its old name is free at once. Only the engineer who froze a cell can rename it |
-| `FREEZE cell test`, `THAW cell` | Protects a cell's identity and name, until the same engineer thaws it |
+| `FREEZE cell test`, `THAW cell` | Protects a cell's identity and name, and stops its removal, until the same engineer thaws it |
 | `ACCEPT proposal` | Checks a proposal again, and makes its edit and its repair as one change |
 | `REJECT proposal` | Closes a proposal |
 | `SHOW cell` | Sends its `CELL` line, and `NEIGHBOR cell identity` for each neighbor |
@@ -70,9 +82,13 @@ Replies come in order, and each ends with a line that begins with `OK`, `HELD` o
     CLASH identity cell cell [via cell]                   neighbors, or two neighbors of a third
     RENUMBER cell identity                                the repair
 
+A repair never changes a frozen identity, or one that the edit or the batch *gave*, by `ADD` or `NUMBER`. NOTES.md says which of the other cells give way.
+
 An engineer can have 20 proposals open, and another closes their oldest. All open proposals together can have 1,200,000 lines, counted as they're sent, from each `PROPOSAL` to its last `RENUMBER`. An edit or a batch whose proposal would pass that, even once its author's oldest had closed, gets `ERR backlog` and closes none. Accept or reject some to make room.
 
-A mirror has the cells in its area, the outside cells within two hops of one, and the open proposals that concern them, including any that would give a cell in the area a neighbor. It's updated by *steps*, which come between replies. A step runs from `STEP revision` to `END`, and a client should apply it whole. It can hold a proposal's lines, and these:
+A mirror has the cells in its area, the outside cells within two hops of one, and the open proposals that concern it. A proposal concerns it while it would put an edited cell in the area or make it a neighbor of a cell that's there, or while it names a mirrored cell in an edit or as one of a clashing pair. A cell that it only renumbers doesn't count as edited.
+
+A mirror is updated by *steps*, which come between replies. A step runs from `STEP revision` to `END`, and a client should apply it whole. It can hold a proposal's lines, and these:
 
     CELL cell x y power channel identity [frozen engineer test]
     GONE CELL cell                                        removed, renamed, or no longer affects the area
@@ -80,7 +96,7 @@ A mirror has the cells in its area, the outside cells within two hops of one, an
 
 If you wait for each reply, your mirror has each of your changes before your next reply. If you send requests without waiting, one step may cover several of them, which is much faster on a large network. Your mirror then stays within a second of them, and has them all before the reply to a `SHOW`.
 
-A renamed cell's `GONE CELL` and its new `CELL` line come in one step. Open proposals keep the old name, so one that would change that cell is stale until it has its name back.
+A renamed cell's `GONE CELL` and its new `CELL` line come in one step. Open proposals keep the old name, so one that would change that cell is stale until it has its name back. A mirror loses a proposal that only concerned it by that name, even one that can still be accepted.
 
 | `ERR …` | Why |
 |-|-|
@@ -101,7 +117,7 @@ A renamed cell's `GONE CELL` and its new `CELL` line come in one step. Open prop
 A refused request changes nothing that's saved. But after `ERR down`, or no reply, a change may have been saved, or may still be on its way to the disk, so look before you send it again.
 
 ## Batches
-After `BEGIN`, each `ADD`, `MOVE`, `POWER`, `TUNE`, `NUMBER` or `REMOVE` is only checked for its form, and gets `OK queued N`. A batch holds 1,000 edits. It reserves nothing, nobody sees it, and it's dropped if the connection closes. Inside one, `BEGIN`, `RENAME`, `FREEZE`, `THAW`, `ACCEPT` and `REJECT` get `ERR batch`. Any refusal *spoils* it, so that a script can't commit half of its work. A malformed `BEGIN` opens one that's already spoiled. But `SHOW`, `WATCH` and `UNWATCH` work on what's saved, and never spoil it.
+A *batch* makes several edits as one change, and is judged only by where it ends. After `BEGIN`, each `ADD`, `MOVE`, `POWER`, `TUNE`, `NUMBER` or `REMOVE` is only checked for its form, and gets `OK queued N`. A batch holds 1,000 edits. It reserves nothing, nobody sees it, and it's dropped if the connection closes. Inside one, `BEGIN`, `RENAME`, `FREEZE`, `THAW`, `ACCEPT` and `REJECT` get `ERR batch`. Any refusal *spoils* it, so that a script can't commit half of its work. A malformed `BEGIN` opens one that's already spoiled. But `SHOW`, `WATCH` and `UNWATCH` work on what's saved, and never spoil it.
 
 `COMMIT` ends the batch, whatever its reply. It tries the edits in order, on the network as it is then. The first that names a missing cell, adds an existing one, or would renumber or remove a frozen one refuses the batch. Only the end state is checked for room and for clashes, and added cells that have no identity get theirs there. With no clash, the batch is saved as one revision. Otherwise it's held as one proposal, which is accepted, rejected and mirrored as a whole:
 
@@ -109,72 +125,52 @@ After `BEGIN`, each `ADD`, `MOVE`, `POWER`, `TUNE`, `NUMBER` or `REMOVE` is only
     EDIT cell x y power channel identity                  for each cell that it names, as it leaves it
     DROP cell                                             or that it leaves removed
 
-Those are in order of name, and `CLASH`, `RENUMBER` and `HELD` follow as for one edit. The repair never changes a frozen identity, or one that the batch gave by `ADD` or `NUMBER`. NOTES.md says which of the other cells give way.
+Those are in order of name, and `CLASH`, `RENUMBER` and `HELD` follow as for one edit.
 
 ## What's proved
-**Of every saved change,** including those of commands that are added later:
-- A new network has no clash, and no change brings one in.
-- No change renumbers or removes a frozen cell. It may be renamed, and then keeps its settings and its freeze. Another cell can then take its old name, with any identity.
+**Every saved change keeps these rules,** even that of a command that's added later. The proofs rely on the server starting with data that obeys them, as a new network does, and that isn't checked.
+- No change brings in a clash, or renumbers or removes a frozen cell. A renamed cell keeps its freeze, and no freeze is left without a cell.
 - Each change adds one to the revision. A proposal's id is the revision that saved it, and the proposal never changes.
-- A proposal's repair changes nothing but identities, and names no cell twice.
-- Every freeze is on a cell that exists.
-- No change takes the open proposals over 1,200,000 lines, or adds to them if they're over it already. It's only tested that the count matches the lines that are sent.
+- A repair changes nothing but identities, and names no cell twice.
+- No change takes the open proposals over 1,200,000 lines, or adds to them if they're over it already.
 
-The rules on frozen identities, revisions and unchanging proposals are also checked as each change is saved. The others rely on the server starting with data that already obeys them, which isn't checked.
+**Each command does its own job and no other.**
+- A connection reads nothing before its token is found valid, and its requests run for that token's engineer. A command is saved as one change, and only then gets its `OK` or `HELD`.
+- A single edit is made as it was asked if it finds its cell (or for `ADD`, doesn't), and no clash, freeze or lack of room is in its way.
+- An edit or a batch is only held for clashes that it really would leave. Holding it changes no cell and no freeze, and closes nobody else's proposal. The repair leaves frozen and given identities alone. Nothing gets `ERR backlog` unless it would clash and pass that limit.
+- `ACCEPT` makes just the proposal's edits and renumberings, and is refused if a cell that it changes isn't as the proposal recorded it. Otherwise only a freeze, a lack of room or a real clash can stop an open proposal.
+- `REMOVE` and `FREEZE` succeed exactly when the cell exists and isn't frozen, `THAW` when that engineer froze it, and `REJECT` when the proposal is open.
+- `RENAME` changes only a name, however full the network is. It's refused just for a missing cell, a name in use or another engineer's freeze, in that order.
+- Only the engineer who froze a cell can end its freeze or take its name away.
 
-**Of the commands:**
-- An edit that gets `OK` has changed just its own setting of its own cell.
-- An edit gets `OK` if its cell exists (or for `ADD`, doesn't), it would leave no clash, it doesn't renumber a frozen cell and there's room. An `ADD` with no identity gets `OK` if it would with any.
-- A held edit changes no cell and no freeze, and closes nobody else's proposal. Its proposal has the edit as it was asked, and lists one or more clashes, each of which the edit really would leave. The repair leaves alone the cells that are frozen, and the identity that an `ADD` or a `NUMBER` gave.
-- Only an edit or a batch that would clash is refused for the backlog, and only if the open proposals would be over the limit.
-- An `ACCEPT` that gets `OK` has made the proposal's edits and renumberings, closed it, and changed nothing else.
-- `ACCEPT` is refused if a cell that it would change isn't as the proposal recorded it. For the cells that a single edit's repair renumbers, it's only tested that the proposal recorded them correctly.
-- Otherwise an open proposal is only refused if it would renumber or remove a frozen cell, if there's no room, or for clashes that it really would leave.
-- `REMOVE` and `FREEZE` succeed exactly when the cell exists and isn't frozen, `THAW` when that engineer froze it, and `REJECT` when the proposal is open. Each changes just its own cell, freeze or proposal.
-- A freeze ends only when its engineer thaws that cell, whatever it's then called. Until then, no other engineer's command takes the cell's identity or its freeze from under its name.
-- `RENAME` is refused as `missing` if there's no such cell, or else as `exists` if the new name is in use, or else as `frozen` if another engineer has frozen it, and otherwise gets `OK`, however full the network is. The cell and any freeze are then unchanged under the new name, and gone from the old one. No other cell, no other freeze and no proposal changes.
-- A request runs only after its connection's token was found valid, and for that token's engineer. A connection doesn't read the network before then.
-- A command is saved as one change, and only then gets its `OK` or `HELD`.
+**A batch is made whole or not at all.**
+- `BEGIN` opens it and refusals spoil it, as "Batches" says. Its connection saves nothing until `COMMIT`, which runs all of its queued edits as one change, or none if it's spoiled.
+- If it gets `OK`, each cell is as its edits say, and no other cell, freeze or proposal has changed.
+- It's refused if an edit can't be made in its turn. Otherwise it can only be refused as `full` or `exhausted`, or for clashes that its end state has. No clash comes from an identity that the server picked.
 
-**Of a batch:**
-- While it's open, its connection saves nothing. `COMMIT` runs all of its queued edits as one change, or none if it's spoiled. It's only tested that each well-formed edit is queued, and that the connection keeps the batch from one line to the next.
-- `BEGIN` opens it, even if it's malformed. Any refusal spoils it, including that one, except that of a `SHOW`, `WATCH` or `UNWATCH`. Telling those lines from the others is only tested.
-- A batch that gets `OK` has left each cell as its edits say, and changed no other cell, no freeze and no proposal.
-- It's only held, or refused with `CLASH` lines, if its end state has a clash, and each clash that's listed is in that end state. None comes from an identity that the server picked.
-- A held batch changes no cell and no freeze, and closes nobody else's proposal. Its proposal has each cell that it names, as its edits say. The repair leaves frozen and given identities alone.
-- It's refused if an edit, in its turn, names a missing cell, adds an existing one, or would renumber or remove a frozen one. Otherwise it can only be refused as `full` or `exhausted`, or for a clash or the backlog. It's only tested that `full` and `exhausted` are deserved, and that a batch that can be repaired is held and not refused.
+**A mirror that has caught up is exact.** It has just the cells, freezes and proposals that the protocol says, and one step covers the whole difference from what it had before. So it has each open proposal that lists a clash at a cell in its area, or through one that the proposal would leave between the pair.
 
-**Of a mirror** that catches up with a revision:
-- It has exactly that revision's cells in its area and within two hops of one, with their freezes.
-- It has exactly the open proposals that would put an edited cell in its area or make it a neighbor of a cell that's there, or that name a mirrored cell in an edit or as one of a clashing pair. Those last go by name, so after a rename a mirror can lose a proposal that can still be accepted.
-- So it has each open proposal that lists a clash at a cell in its area, or through one that the proposal would still leave between the pair. It's only tested that this also covers the clashes that a proposal's lines leave out.
-- One step, which names that revision, covers the whole difference from what it had before.
-
-**Where the proofs stop.** They take the library on trust, including that its store saves a change whole, discards a refused one and shows only what's on disk, and that it compares tokens correctly. They begin with a parsed request, and don't cover how a proposal or a step is written as lines, or that the connection sends those lines and no others. They say nothing of a call that panics. Their idea of overlap uses the code's table of reaches.
+**The proofs stop at the library and at the wire.** They trust the library's store to save a change whole, discard a refused one and show only what's on disk, and they trust it to compare tokens correctly. They begin with a parsed request, and don't cover how a proposal or a step is written as lines, or that the connection sends those lines and no others. They say nothing of a call that panics. Their idea of overlap uses the code's table of reaches.
 
 ## What's only tested
-Three engineers' random requests, renames and batches, and two mirrors, are compared line by line with a slow model (src/model.tests). That and plain examples cover:
-- The table of reaches, how requests are parsed, how replies and steps are written, and `SHOW`.
-- The reason that a refusal gives, and that a proposal names every cell that's in a clash.
-- That a repair works, renumbers as few cells as possible (or for a batch, those whose turn it is), picks the numbers that NOTES.md says, and is found whenever freezes allow one and identities are plentiful. Whether it works is checked again at each `ACCEPT`.
-- That a refusal only blames a freeze if thawing leads to a repair, even where identities run out (src/crowded.tests).
-- The limits of 20 open proposals and 1,000 edits, that the backlog is counted after the author's oldest has closed, and the order of a batch's lines and of its new cells' numbers.
+`stet test` compares random requests and mirrors line by line with a slow model (src/model.tests). That and plain examples cover these:
+- Requests are parsed, and replies and steps are written, as this page says. That includes `SHOW`, the table of reaches, and telling a `BEGIN` or a `SHOW` from other malformed lines.
+- A refusal gives the right reason. A batch deserves its `full` or `exhausted`, and a freeze is only blamed if thawing leads to a repair.
+- A proposal names every cell that's in a clash, and a single edit's repair records its cells as they are. A mirror is also shown a proposal for a clash that its lines leave out.
+- A repair works, picks the cells and identities that NOTES.md says, and is found whenever freezes allow one and identities are plentiful. A single edit's renumbers as few cells as possible. Whether it works is checked again at each `ACCEPT`.
+- Each well-formed edit is queued, and a batch's lines and new identities come in order.
+- The limits of 20 open proposals and 1,000 edits hold. The backlog counts the lines that are sent, after the author's oldest proposal has closed.
 
-The whole server is run on a simulated network and disk (src/main.tests and src/scenes/), or for real, to cover:
-- When a connection's mirror catches up, and that its step is sent whole.
-- Wrong and replaced tokens, that a token isn't sent back, logged or saved, and the time limits on clients.
-- Engineers acting at once, and that a confirmed change survives a crash or a power failure, which never leaves part of a batch, or a renamed cell under both names or neither.
-- That a folder from before there were batches opens (test/old_data.py).
-- Size, and the limit of 10,000 cells. test/largest.py runs that many, a repair of 502 and 100 viewers. An edit then takes a few milliseconds, or up to about a quarter of a second if it has to wait for the mirrors, and a mirror follows within about half a second.
-- Batches of 1,000 edits on a full network (test/largest_batch.py). Moving 1,000 cells onto others takes about 0.2 s, and a repair of 9,481 cells about a second. Other requests wait meanwhile. Mirrors also scan every open proposal, so with 60 of that size and 100 viewers, they follow an edit in about 1.5 s.
-- Renaming every cell of a full network while a viewer watches (test/largest_rename.py). The 10,000 renames take about 3 s.
-- That a script which doesn't wait for its replies takes about as long with a mirror on its own connection (test/own_mirror.py). On a full network, catching up adds 3 to 13 ms to each change that is waited for or followed by a `SHOW`, and to each batch of over ten edits.
-- That no area costs much more to mirror than the whole network (test/mirror_cost.py), and that viewers of large proposals fit in memory (test/viewer_memory.py). Each needs up to 7 MB.
-- That 512 MB is enough after a restart, with proposals of drawn sizes up to their limit (test/backlog.py). slow/largest_backlog.py does the same with the largest and the costliest. It takes a few minutes, so it's run by hand.
+It also runs the whole server on a simulated network and disk (src/main.tests and src/scenes/), to cover these:
+- A connection keeps its batch from one line to the next. Its mirror catches up when it should, and each step is sent whole.
+- Wrong and replaced tokens are refused, a token isn't sent back, logged or saved, and clients are held to their time limits.
+- Engineers can act at once. A confirmed change survives a crash or a power failure, which never leaves part of a repair, a batch or a rename.
+
+`stet test --thorough --scripts` also runs the built server, by the scripts in test/. They cover the limit of 10,000 cells, the largest repairs and batches, 100 viewers, the cost of mirrors, the memory that's given above, and a folder from before there were batches. slow/largest_backlog.py restarts it with the costliest proposals, which takes a few minutes, so it's run by hand.
 
 ## The code
 - **cells**, **coverage** and **clashes** define a cell, overlap and a clash. Only **network** can change a cell.
-- **edits** works out where an edit or a batch ends. **repair** and **batch_repair** search for renumberings, **identities** picks the new numbers, and **proposals** holds them.
+- **edits** works out where an edit or a batch ends. **repair** and **batch_repair** choose the cells to renumber, **identities** picks their numbers, and **proposals** holds the result.
 - **areas** and **mirror** work out what each viewer is sent, **groups** searches for overlaps for them, and **viewers** says when it's sent.
-- **requests** parses a line, **batches** queues it if a batch is open, **commands** carries it out, and **replies** writes the answer or the **refusal**. **promises** defines the terms of the commands' claims.
-- **state** has what's saved, **talk** handles a connection, and **main** starts the server.
+- **requests** parses a line, **batches** queues it if a batch is open, **commands** carries it out, and **replies** writes the answer or the **refusal**. **promises** says what's claimed of each command.
+- **state** has what's saved, **talk** handles a connection, **input** reads its lines, and **main** starts the server.

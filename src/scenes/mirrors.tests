@@ -27,6 +27,21 @@ test "a clash is shown to a viewer as it arises, and its repair arrives as one s
   })
 }
 
+test "README.md's example runs as it's shown" {
+  with_server(() => {
+    expect send("ann", "ADD west 0 0 0 1 7\nADD east 300 0 0 1 7\nADD hub 150 900 0 1")
+      == "OK 1\nOK 2\nOK 3"
+    expect send("ann", "FREEZE west handover-test") == "OK 4"
+
+    proposal = "PROPOSAL 5 ann hub 150 0 0 1 0\nCLASH 7 east west via hub\nRENUMBER east 1"
+    expect send("ann", "MOVE hub 150 0") == "{proposal}\nHELD 5"
+    expect send("ann", "WATCH -50 -50 50 50")
+      == "OK 5\nSTEP 5\nCELL west 0 0 0 1 7 frozen ann handover-test\n{proposal}\nEND"
+    expect send("ann", "ACCEPT 5")
+      == "OK 6\nSTEP 6\nCELL east 300 0 0 1 1\nCELL hub 150 0 0 1 0\nGONE PROPOSAL 5\nEND"
+  })
+}
+
 test "another WATCH starts a new mirror, and UNWATCH ends it" {
   with_server(() => {
     expect send("ann", "ADD a 0 0 0 1 7") == "OK 1"
