@@ -12,6 +12,7 @@ import ./refusal { Obstacle }
 // edit gave its cell's identity, `is_given` is true, and that cell isn't renumbered.
 pub fn find(network: Network, update: Update, found: [Clash], is_given: Bool) -> List<Update>
     fails Obstacle {
+  claim never fails :backlog
   claim if succeeds { only_renumber(result, [update]) }
   claim if succeeds {
     every it in result { network.freezes.row(it.name) is none }
